@@ -1,0 +1,93 @@
+// Divides a pot among its cooks. A pot is the list of gifts that have gone into it.
+part proofs/pot
+
+import arrays
+import ./recipes { Helpings, Ingredient }
+import ./shapley { Group, Seat, Worths, everybody, has, joined, nobody, order_count }
+
+pub data Gift { cook: Seat, ingredient: Ingredient }
+
+// What the soup would have in it if only this group had come.
+pub fn helpings(pot: [Gift], group: Group) -> Helpings {
+  claim every kind in 0..14 { result[kind] == given(pot, group, kind) }
+
+  var counts: Helpings = [0; 14]
+  for at, gift in pot {
+    invariant every kind in 0..14 { counts[kind] == given(pot[..at], group, kind) }
+
+    if has(group, gift.cook) { counts[Int(gift.ingredient)] += 1 }
+  }
+
+  counts
+}
+
+// How many helpings of one kind of ingredient a group has added.
+pub spec fn given(pot: [Gift], group: Group, kind: Int) -> Int {
+  pot.count(gift => has(group, gift.cook) and Int(gift.ingredient) == kind)
+}
+
+// What the soup would be worth if only this group had come.
+pub fn group_worth(pot: [Gift], group: Group) -> Int { recipes.worth(helpings(pot, group)) }
+
+pub fn worth(pot: [Gift]) -> Int { group_worth(pot, everybody) }
+
+pub fn worths(pot: [Gift]) -> Worths {
+  claim every group in 0..32 { result[group] == group_worth(pot, group) }
+
+  arrays.filled_by(group => i32(group_worth(pot, group)))
+}
+
+// Returns a cook's share, in 120ths of a spoonful.
+pub fn share(pot: [Gift], cook: Seat) -> Int { shapley.share(worths(pot), cook) }
+
+pub proof fn shares_add_up_to_the_soup(pot: [Gift]) {
+  claim share(pot, 0) + share(pot, 1) + share(pot, 2) + share(pot, 3) + share(pot, 4)
+    == order_count * worth(pot)
+
+  shapley.shares_add_up(worths(pot))
+  prove helpings(pot, nobody) == [0; 14]
+  prove group_worth(pot, nobody) == 0
+}
+
+pub proof fn identical_gifts_earn_identical_shares(pot: [Gift], a: Seat, b: Seat) {
+  require every kind in 0..14 { given_by(pot, a, kind) == given_by(pot, b, kind) }
+
+  claim share(pot, a) == share(pot, b)
+
+  prove every group in 0..32 {
+    has(group, a)
+      or has(group, b)
+      or helpings(pot, joined(group, a)) == helpings(pot, joined(group, b))
+  } by {
+    same_helpings(pot, group, a, b)
+  }
+
+  shapley.interchangeable_cooks_share_alike(worths(pot), a, b)
+}
+
+// How many helpings of one kind of ingredient a cook has added.
+spec fn given_by(pot: [Gift], cook: Seat, kind: Int) -> Int {
+  pot.count(gift => gift.cook == cook and Int(gift.ingredient) == kind)
+}
+
+pub proof fn changing_nothing_earns_nothing(pot: [Gift], cook: Seat) {
+  require every group in 0..32 {
+    group_worth(pot, joined(group, cook)) == group_worth(pot, group)
+  }
+
+  claim share(pot, cook) == 0
+
+  shapley.no_difference_earns_nothing(worths(pot), cook)
+}
+
+pub proof fn order_never_matters(pot: [Gift], stirred: [Gift], cook: Seat) {
+  require is_permutation(pot, stirred)
+
+  claim share(pot, cook) == share(stirred, cook)
+
+  prove every group in 0..32 { helpings(pot, group) == helpings(stirred, group) } by {
+    stirring_keeps_helpings(pot, stirred, group)
+  }
+
+  prove worths(pot) == worths(stirred)
+}
