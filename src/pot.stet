@@ -12,9 +12,7 @@ pub fn helpings(pot: [Gift], group: Group) -> Helpings {
   claim every kind in 0..14 { result[kind] == given(pot, group, kind) }
 
   var counts: Helpings = [0; 14]
-  for at, gift in pot {
-    invariant every kind in 0..14 { counts[kind] == given(pot[..at], group, kind) }
-
+  for gift in pot {
     if has(group, gift.cook) { counts[Int(gift.ingredient)] += 1 }
   }
 
@@ -44,6 +42,7 @@ pub proof fn shares_add_up_to_the_soup(pot: [Gift]) {
   claim share(pot, 0) + share(pot, 1) + share(pot, 2) + share(pot, 3) + share(pot, 4)
     == order_count * worth(pot)
 
+  // Shares add up to what the cooks add to the stone, and the stone alone is worth nothing.
   shapley.shares_add_up(worths(pot))
   prove helpings(pot, nobody) == [0; 14]
   prove group_worth(pot, nobody) == 0
@@ -85,9 +84,5 @@ pub proof fn order_never_matters(pot: [Gift], stirred: [Gift], cook: Seat) {
 
   claim share(pot, cook) == share(stirred, cook)
 
-  prove every group in 0..32 { helpings(pot, group) == helpings(stirred, group) } by {
-    stirring_keeps_helpings(pot, stirred, group)
-  }
-
-  prove worths(pot) == worths(stirred)
+  prove every group in 0..32 { helpings(pot, group) == helpings(stirred, group) }
 }

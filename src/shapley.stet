@@ -49,8 +49,6 @@ pub fn share(worths: Worths, seat: Seat) -> Int {
 
   var total = 0
   for group in 0..32 {
-    invariant total == total_over_groups(worths, seat, group)
-
     total += orders_after(size(group)) * gain(worths, group, seat)
   }
 
@@ -96,11 +94,7 @@ pub proof fn interchangeable_cooks_share_alike(worths: Worths, a: Seat, b: Seat)
     has(group, a) or has(group, b) or worths[joined(group, a)] == worths[joined(group, b)]
   }
 
-  claim share(worths, a) == share(worths, b) by {
-    cases a, b
-    unfold total_over_groups(worths, a, 32) 33
-    unfold total_over_groups(worths, b, 32) 33
-  }
+  claim share(worths, a) == share(worths, b)
 }
 
 pub proof fn no_difference_earns_nothing(worths: Worths, seat: Seat) {

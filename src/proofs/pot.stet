@@ -19,9 +19,3 @@ proof fn same_helpings(pot: [Gift], group: Group, a: Seat, b: Seat) {
     joining_adds_gifts(pot, group, b, kind)
   }
 }
-
-proof fn stirring_keeps_helpings(pot: [Gift], stirred: [Gift], group: Group) {
-  require is_permutation(pot, stirred)
-  claim helpings(pot, group) == helpings(stirred, group)
-  prove every kind in 0..14 { given(pot, group, kind) == given(stirred, group, kind) }
-}

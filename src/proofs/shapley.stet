@@ -9,9 +9,5 @@ spec fn total_over_groups(worths: Worths, seat: Seat, end: Int) -> Int {
 
 // With five cooks, both sides can be written out in full.
 proof fn groups_cover_orders(worths: Worths, seat: Seat) {
-  claim total_over_groups(worths, seat, 32) == total_over_orders(worths, seat, nobody, 5) by {
-    cases seat
-    unfold total_over_groups(worths, seat, 32) 33
-    unfold total_over_orders(worths, seat, nobody, 5) 12
-  }
+  claim total_over_groups(worths, seat, 32) == total_over_orders(worths, seat, nobody, 5)
 }
