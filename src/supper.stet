@@ -1,0 +1,88 @@
+// One supper: the deal, the hidden pantries, and whose turn it is.
+import arrays
+import random
+import ./pot { Gift }
+import ./recipes { Ingredient }
+import ./shapley { Seat }
+
+pub const pantry_size = 5
+pub const turns_each = 3
+const turns_in_all = 5 * turns_each
+
+// What everyone at the table knows.
+pub data Table { first_cook: Seat, pot: List<Gift> = [] }
+
+// Returns the cook whose turn it is, or none if the soup is ready.
+pub fn Table.next_cook(self) -> Seat? {
+  if @pot.size >= turns_in_all { none } else { (@first_cook + @pot.size) % 5 }
+}
+
+// This counts the cook's present turn, if it's theirs.
+pub fn Table.turns_left(self, cook: Seat) -> Int {
+  turns_each - @pot.count(gift => gift.cook == cook)
+}
+
+// All that one cook knows. The screens and the computer cooks are given this, and never a Supper.
+pub data View { cook: Seat, pantry: List<Ingredient>, table: Table }
+
+// What the cook can add: each kind of card that they hold, and then water.
+pub fn View.choices(self) -> List<Ingredient> {
+  Ingredient.all.filter(ingredient => ingredient == :water or @pantry.has(ingredient))
+}
+
+pub type Supper { pantries: [List<Ingredient>; 5], pub readonly table: Table }
+
+pub type NotInPantry { pub ingredient: Ingredient }
+
+pub fn Supper.deal(edit rng: random.Rng, first_cook: Seat) -> Supper {
+  var deck = Ingredient.all.flat_map(ingredient => List.filled(ingredient.cards, ingredient))
+  rng.shuffle(edit deck)
+  pantries: [List<Ingredient>; 5] = arrays.filled_by(seat => {
+    deck[seat * pantry_size..(seat + 1) * pantry_size].sorted_by(ingredient => Int(ingredient))
+  })
+
+  Supper { pantries, table: Table { first_cook } }
+}
+
+pub fn Supper.view(self, cook: Seat) -> View {
+  claim result.pantry == @pantries[cook]
+
+  View { cook, pantry: @pantries[cook], table: @table }
+}
+
+pub proof fn other_pantries_are_hidden(a: Supper, b: Supper, cook: Seat) {
+  require a.table == b.table, a.pantries[cook] == b.pantries[cook]
+
+  claim a.view(cook) == b.view(cook)
+}
+
+// The cook whose turn it is adds a card from their pantry, or water.
+pub fn Supper.add(edit self, ingredient: Ingredient) {
+  require @table.next_cook() is not none
+
+  spec cook = (old @table).next_cook() else 0
+  claim succeeds == (ingredient == :water or (old @pantries)[cook].has(ingredient))
+  claim if fails { self == old self }
+  claim if succeeds { @table.pot == (old @table).pot + [Gift { cook, ingredient }] }
+
+  // No card appears, vanishes or changes hands.
+  claim every seat in 0..5 {
+    every card: Ingredient {
+      card == :water or @cards(seat, card) == (old self).cards(seat, card)
+    }
+  }
+
+  giver = @table.next_cook() else panic("the soup is ready")
+  if ingredient != :water {
+    at = @pantries[giver].find(ingredient) else fail NotInPantry { ingredient }
+    _ = @pantries[giver].remove(at)
+  }
+
+  @table.pot.push(Gift { cook: giver, ingredient })
+}
+
+// How many of a card a cook has, between their pantry and the pot.
+spec fn Supper.cards(self, cook: Seat, card: Ingredient) -> Int {
+  @pantries[cook].count(held => held == card)
+    + @table.pot.count(gift => gift.cook == cook and gift.ingredient == card)
+}

@@ -1,0 +1,32 @@
+fn dealt(seed: Int, first_cook: Seat = 0) -> Supper {
+  var rng = random.new(seed)
+  Supper.deal(edit rng, first_cook)
+}
+
+test "everyone is dealt five cards from the one deck" (seed: Int) {
+  supper = dealt(seed)
+  expect supper.pantries.all(pantry => pantry.size == 5)
+  for card in Ingredient.all {
+    expect supper.pantries.sum(pantry => pantry.count(held => held == card)) <= card.cards
+  }
+}
+
+test "turns go round the table three times from the first cook" {
+  var supper = dealt(1, first_cook: 3)
+  while supper.table.next_cook() is not none { supper.add(:water) }
+  expect supper.table.pot.map(gift => Int(gift.cook))
+    == [3, 4, 0, 1, 2, 3, 4, 0, 1, 2, 3, 4, 0, 1, 2]
+  expect supper.table.turns_left(each(0..5)) == 0
+}
+
+test "a card leaves the pantry, and can't be added again" {
+  var supper = dealt(1)
+  supper.pantries[0] = [:onion, :leek, :leek]
+  expect supper.view(0).choices() == [:onion, :leek, :water]
+
+  supper.add(:onion)
+  for _ in 0..4 { supper.add(:water) }
+  expect supper.view(0).pantry == [:leek, :leek]
+  expect supper.add(:onion) fails NotInPantry { ingredient: :onion }
+  expect supper.table.next_cook() == 0
+}
