@@ -30,6 +30,11 @@ pub fn View.choices(self) -> List<Ingredient> {
   Ingredient.all.filter(ingredient => ingredient == :water or @pantry.has(ingredient))
 }
 
+// The pot as it would be if the cook added this.
+pub fn View.pot_with(self, ingredient: Ingredient) -> List<Gift> {
+  @table.pot + [Gift { cook: @cook, ingredient }]
+}
+
 pub type Supper { pantries: [List<Ingredient>; 5], pub readonly table: Table }
 
 pub type NotInPantry { pub ingredient: Ingredient }

@@ -1,0 +1,37 @@
+import ./supper { Table }
+
+fn gifts_of(pairs: [(Seat, Ingredient)]) -> List<Gift> {
+  pairs.map(((cook, ingredient)) => Gift { cook, ingredient })
+}
+
+fn view_for(villager: Villager, pantry: [Ingredient], pairs: [(Seat, Ingredient)]) -> View {
+  View { cook: Int(villager) + 1, pantry, table: Table { first_cook: 0, pot: gifts_of(pairs) } }
+}
+
+test "the best gift is the one that earns most, and not the one that's worth most alone" {
+  expect best_gift(gifts_of([(0, :bacon), (0, :leek)])) == :bacon
+  expect best_gift(gifts_of([(0, :onion), (0, :tomato), (2, :basil)])) == :tomato
+  expect best_gift(gifts_of([(0, :water), (1, :fish)])) is none
+  expect best_gift(gifts_of([(0, :lemon), (1, :cream)])) is none
+}
+
+test "Magda copies the player's best gift, where Otto plays his best card" {
+  expect choose_card(view_for(:magda, [:carrot, :fish], [(0, :carrot)])) == :carrot
+  expect choose_card(view_for(:otto, [:carrot, :fish], [(0, :carrot)])) == :fish
+}
+
+test "Magda doesn't copy at a loss, or twice" {
+  expect choose_card(view_for(:magda, [:lemon, :leek], [(0, :lemon), (0, :fish), (1, :cream)]))
+    == :leek
+  expect choose_card(view_for(:magda, [:onion, :leek], [(0, :onion), (1, :onion)])) == :leek
+}
+
+test "envy tips a close choice toward a copy or a clash" {
+  expect choose_card(view_for(:fenna, [:onion, :potato], [(0, :onion)])) == :onion
+  expect choose_card(view_for(:bram, [:bacon, :cream], [(0, :fish)])) == :bacon
+  expect choose_card(view_for(:otto, [:bacon, :cream], [(0, :fish)])) == :cream
+}
+
+test "a villager with only harmful cards adds water" {
+  expect choose_card(view_for(:otto, [:lemon], [(0, :cream)])) == :water
+}
