@@ -39,6 +39,10 @@ pub type Helpings = [Size; 14]
 
 expect Ingredient.all.size == 14
 
+pub fn Blend.is_in(self, helpings: Helpings) -> Bool {
+  @needs.all(ingredient => helpings[Int(ingredient)] > 0)
+}
+
 // One of the things that a soup's worth is the sum of.
 pub type Flavor = plain(Ingredient) | blend(Blend)
 
@@ -52,9 +56,7 @@ pub fn Flavor.worth(self, helpings: Helpings) -> Int {
       1 => ingredient.first
       else => ingredient.first + ingredient.second
     }
-    :blend(blend) => {
-      if blend.needs.all(ingredient => helpings[Int(ingredient)] > 0) { blend.worth } else { 0 }
-    }
+    :blend(blend) => if blend.is_in(helpings) { blend.worth } else { 0 }
   }
 }
 

@@ -1,0 +1,66 @@
+// What the player sees on their turn: the pot so far, and what each of their cards would do to it.
+import unicode
+import ./pot { Gift }
+import ./recipes { Blend, Ingredient }
+import ./shapley { Seat, everybody }
+import ./supper { View, turns_each }
+import ./villagers { name }
+import ./words { indented, rounded, signed, with_plus }
+
+pub fn page(view: View) -> Text { "{pot_so_far(view.table.pot)}\n{pantry(view)}" }
+
+fn pot_so_far(gifts: [Gift]) -> Text {
+  if gifts.is_empty() { return "There's nothing in the pot but the stone.\n" }
+  rows: List<List<Text>> = List.filled_by(5, cook => {
+    [name(cook), rounded(pot.share(gifts, cook)), gift_list(gifts, cook)]
+  })
+
+  "The soup is worth {pot.worth(gifts)}. If it were served now:\n"
+    + indented(unicode.format_table(rows, [:left, :right, :left]))
+}
+
+pub fn gift_list(gifts: [Gift], cook: Seat) -> Text {
+  gifts.filter(gift => gift.cook == cook).map(gift => gift.ingredient.name).join(", ")
+}
+
+fn pantry(view: View) -> Text {
+  gifts = view.table.pot
+  var rows: List<List<Text>> = [["", "", "soup", "share"]]
+  for at, card in view.choices() {
+    held = view.pantry.count(other => other == card)
+    after = view.pot_with(card)
+    share_change = pot.share(after, view.cook) - pot.share(gifts, view.cook)
+    rows.push([
+      "{at + 1}",
+      if held > 1 { "{card.name} x{held}" } else { card.name },
+      signed(pot.worth(after) - pot.worth(gifts)),
+      with_plus(rounded(share_change), share_change),
+      notes(view, card).join(", "),
+    ])
+  }
+
+  turn = turns_each - view.table.turns_left(view.cook) + 1
+  "Your pantry, on turn {turn} of {turns_each}:\n"
+    + indented(unicode.format_table(rows, [:right, :left, :right, :right, :left]))
+}
+
+// Names the blends that a card would complete, and the partners that it would still be missing.
+fn notes(view: View, card: Ingredient) -> List<Text> {
+  if card == :water { return ["changes nothing"] }
+  before = pot.helpings(view.table.pot, everybody)
+  after = pot.helpings(view.pot_with(card), everybody)
+  var found = List<Text>(), partners = List<Text>()
+  if before[Int(card)] > 0 { found.push("a repeat") }
+  for blend in Blend.all {
+    if not blend.needs.has(card) or blend.is_in(before) { continue }
+    if blend.is_in(after) {
+      found.push("{blend.title} {signed(blend.worth)}")
+    } else if blend.worth > 0 {
+      missing = blend.needs.filter(needed => after[Int(needed)] == 0)
+      partners.push(missing.map(needed => needed.name).join("+"))
+    }
+  }
+
+  if not partners.is_empty() { found.push("wants {partners.join(" or ")}") }
+  found
+}

@@ -1,0 +1,33 @@
+import ./supper { Table }
+
+test "each card shows what it would do to the soup and to the player's share" {
+  gifts: List<Gift> = [Gift { cook: 3, ingredient: :onion }, Gift { cook: 4, ingredient: :cream }]
+  view = View {
+    cook: 0,
+    pantry: [:onion, :leek, :leek, :fish, :lemon],
+    table: Table { first_cook: 3, pot: gifts },
+  }
+
+  expect page(view) == """
+    The soup is worth 11. If it were served now:
+      You    0.0
+      Magda  0.0
+      Otto   0.0
+      Fenna  6.0  onion
+      Bram   5.0  cream
+
+    Your pantry, on turn 1 of 3:
+                  soup  share
+      1  onion      +2   +4.0  a repeat, wants carrot+celery
+      2  leek x2    +3   +3.0  wants potato
+      3  fish       +7   +7.0  wants potato or lemon
+      4  lemon      -6   -2.0  curdle -8, wants fish
+      5  water       0    0.0  changes nothing
+
+    """
+}
+
+test "the pot begins with a stone" {
+  view = View { cook: 0, pantry: [], table: Table { first_cook: 0 } }
+  expect page(view).starts_with("There's nothing in the pot but the stone.\n")
+}
