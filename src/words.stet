@@ -14,11 +14,21 @@ pub fn rounded(share: Int) -> Text {
   "{sign}{tenths / 10}.{tenths % 10}"
 }
 
+// A share, given in 120ths, as a whole number and a fraction in lowest terms, such as "9 1/3".
+pub fn exact(share: Int) -> Text {
+  sign = if share < 0 { "-" } else { "" }
+  whole = share.abs() / order_count
+  rest = share.abs() % order_count
+  if rest == 0 { return "{sign}{whole}" }
+  common = rest.gcd(order_count)
+  fraction = "{rest / common}/{order_count / common}"
+  if whole == 0 { "{sign}{fraction}" } else { "{sign}{whole} {fraction}" }
+}
+
+// Joins words as in "onion, carrot and celery".
+pub fn listed(items: [Text]) -> Text {
+  if items.size < 2 { return items.join("") }
+  "{items[..items.size - 1].join(", ")} and {items[items.size - 1]}"
+}
+
 pub fn indented(lines: Str) -> Text { lines.lines().map(line => "  {line}\n").join("") }
-
-expect [signed(3), signed(0), signed(-3)] == ["+3", "0", "-3"]
-
-expect [rounded(0), rounded(1120), rounded(30), rounded(-30), rounded(-2), rounded(238)]
-  == ["0.0", "9.3", "0.3", "-0.3", "0.0", "2.0"]
-
-expect indented("a\nb\n") == "  a\n  b\n"

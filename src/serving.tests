@@ -1,0 +1,37 @@
+test "the bowls are exact, and a debt is named" {
+  gifts: List<Gift> = [
+    Gift { cook: 0, ingredient: :cream },
+    Gift { cook: 1, ingredient: :lemon },
+    Gift { cook: 2, ingredient: :cream },
+  ]
+
+  expect bowls(gifts, [1400, -400, 200, 0, 0]) == """
+    The bowls, which add up to exactly 0:
+             score  tonight
+      You     11.7  1 2/3    #
+      Magda   -3.3  -3 1/3   (owes the pot)
+      Otto     1.7  1 2/3    #
+      Fenna    0.0  0
+      Bram     0.0  0
+
+    """
+}
+
+test "the highest exact score wins, however close" {
+  expect final_tally([1202, 1200, 0, 0, 0]).ends_with("You win, and carry the stone home!\n")
+  expect final_tally([1200, 1202, 0, 0, 0]).ends_with("Magda wins, and carries the stone home.\n")
+}
+
+test "cooks who tie share a place" {
+  expect final_tally([240, -60, 240, 120, 120]) == """
+    Spoonfuls in all:
+      1.  You    2
+      1.  Otto   2
+      3.  Fenna  1
+      3.  Bram   1
+      5.  Magda  -1/2
+
+    You and Otto share the stone.
+
+    """
+}

@@ -1,0 +1,12 @@
+expect [signed(3), signed(0), signed(-3)] == ["+3", "0", "-3"]
+
+expect [rounded(0), rounded(1120), rounded(30), rounded(-30), rounded(-2), rounded(238)]
+  == ["0.0", "9.3", "0.3", "-0.3", "0.0", "2.0"]
+
+expect [exact(0), exact(240), exact(1120), exact(-50), exact(-300)]
+  == ["0", "2", "9 1/3", "-5/12", "-2 1/2"]
+
+expect [listed([]), listed(["a"]), listed(["a", "b"]), listed(["a", "b", "c"])]
+  == ["", "a", "a and b", "a, b and c"]
+
+expect indented("a\nb\n") == "  a\n  b\n"
