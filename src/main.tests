@@ -1,8 +1,28 @@
 // These tests run the real main on a simulated machine.
-import server/scenarios { run_command }
+import server/scenarios { CommandResult, run_command }
 
-test "it prints the cookbook" with scenarios {
-  scenarios.run(main, autostart: false, () => {
-    expect run_command("").stdout == "{cookbook.page()}\n"
+fn with_tool(scene: fn()) { scenarios.run(main, autostart: false, scene) }
+
+test "a seed repeats a game, which ends with the tally" with scenarios {
+  with_tool(() => {
+    played = run_command("--seed 7 --suppers 1", input: "1\n1\n1\n\n")
+    expect played.exit_code == 0 and played.stdout.contains("Spoonfuls in all:")
+    expect run_command("--seed 7 --suppers 1", input: "1\r\n1\r\n1\r\n\r\n") == played
+    expect run_command("--seed 8 --suppers 1", input: "1\n1\n1\n\n") != played
+  })
+}
+
+test "quitting or ending the input leaves the game, and gives its seed" with scenarios {
+  with_tool(() => {
+    played = run_command("--seed 7", input: each("quit\n1\n", ""))
+    expect played.exit_code == 0 and not played.stdout.contains("You add")
+    expect played.stdout.ends_with("use --seed 7.\n")
+  })
+}
+
+test "a game needs a supper" with scenarios {
+  with_tool(() => {
+    refused = run_command("--suppers 0")
+    expect refused.exit_code == 2 and refused.stderr.contains("has to be at least 1")
   })
 }

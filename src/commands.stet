@@ -1,0 +1,38 @@
+// Reads the lines that the player types.
+import ./recipes { Ingredient }
+
+pub type Command = go_on | add(Ingredient) | add_numbered(Int) | look | cookbook | help | quit
+
+pub const help: Text = """
+  onion, 3   add that card from your pantry, by its name or its number
+  pass       add water, which changes nothing
+  look       see the pot and your pantry again
+  cookbook   see what combines and what clashes
+  quit       leave the table
+
+  """
+
+pub fn parse(line: Str) -> Command? {
+  lower = line.lower_ascii()
+  match lower.words().list() {
+    [] => :go_on
+    ["pass"] => :add(:water)
+    ["look"] => :look
+    ["cookbook"] => :cookbook
+    ["help"] | ["?"] => :help
+    ["quit"] | ["q"] => :quit
+    [card] | ["add", card] => {
+      if card.to_int() is some(number) { return :add_numbered(number) }
+      :add(try Ingredient.from_name(card))
+    }
+    else => none
+  }
+}
+
+test "a card is named or numbered, in any case and spacing" {
+  expect parse(each("onion", "  Add  ONION ")) == :add(:onion)
+  expect parse(each("2", "add 2")) == :add_numbered(2)
+  expect parse(each("pass", "water")) == :add(:water)
+  expect parse("  ") == :go_on
+  expect parse(each("turnip", "add", "onion leek", "99999999999999999999")) is none
+}

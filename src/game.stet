@@ -1,0 +1,119 @@
+// A whole game. It takes the player's lines and returns what to print, and uses no ports.
+import random
+import ./commands
+import ./cookbook
+import ./pot
+import ./recipes { Ingredient }
+import ./serving { Scores }
+import ./supper { Supper }
+import ./turn_screen
+import ./villagers { name, player }
+
+pub type SupperCount = Int where it >= 1, "has to be at least 1"
+
+const welcome: Text = """
+  CREDIT FOR THE STONE SOUP
+
+  Five cooks, five hidden pantries, and a pot with a stone in it. Each of you
+  adds three things. Your bowl is the difference that you really made: what you
+  added to the soup, on average, over all 120 orders in which the five of you
+  might have arrived. The most spoonfuls wins.
+
+  """
+
+pub type Game {
+  rng: random.Rng,
+  supper_count: SupperCount,
+  supper_number: SupperCount = 1,
+  supper: Supper,
+  scores: Scores = [0; 5],
+  pub readonly is_over: Bool = false,
+}
+
+pub fn Game.new(seed: Int, supper_count: SupperCount) -> Game {
+  var rng = random.new(seed)
+  first_supper = Supper.deal(edit rng, player)
+  Game { rng, supper_count, supper: first_supper }
+}
+
+// Call this once, before `respond`.
+pub fn Game.begin(edit self) -> Text { "{welcome}{@begin_supper()}{@prompt()}" }
+
+pub fn Game.respond(edit self, line: Str) -> Text {
+  require not @is_over
+
+  command = commands.parse(line) else return "I don't know that one. Type help for the commands.\n"
+  reply = match command {
+    :go_on => if @is_served() { @next_supper() } else { "" }
+    :add(card) => @add(card)
+    :add_numbered(number) => @add_numbered(number)
+    :look => if @is_served() { @serving_page() } else { turn_screen.page(@supper.view(player)) }
+    :cookbook => "{cookbook.page()}\n"
+    :help => commands.help
+    :quit => {
+      @is_over = true
+      "You leave the stone for the next traveler.\n"
+    }
+  }
+
+  reply + @prompt()
+}
+
+fn Game.is_served(self) -> Bool { @supper.table.next_cook() is none }
+
+fn Game.prompt(self) -> Text {
+  if @is_over { return "" }
+  if not @is_served() {
+    return "\nWhat will you add? (a name or a number, cookbook, help)\n"
+  }
+
+  next = if @supper_number < @supper_count { "the next supper" } else { "the final tally" }
+  "\nPress Enter for {next}.\n"
+}
+
+fn Game.add_numbered(edit self, number: Int) -> Text {
+  if @is_served() { return already_served }
+  choices = @supper.view(player).choices()
+  if not (1 <= number <= choices.size) { return "Choose a number from 1 to {choices.size}.\n" }
+  @add(choices[number - 1])
+}
+
+const already_served: Text = "This soup has been served.\n"
+
+fn Game.add(edit self, card: Ingredient) -> Text {
+  if @is_served() { return already_served }
+  @supper.add(card) catch _ { return "You have no {card.name}.\n" }
+  "\nYou add {card.name}.\n{@play_on()}"
+}
+
+fn Game.begin_supper(edit self) -> Text {
+  "\n===== Supper {@supper_number} of {@supper_count} =====\n{@play_on()}"
+}
+
+// Lets the villagers play until it's the player's turn, or the soup is ready.
+fn Game.play_on(edit self) -> Text {
+  var story = ""
+  while @supper.table.next_cook() is some(cook) {
+    if cook == player { return "{story}\n{turn_screen.page(@supper.view(player))}" }
+    card = villagers.choose_card(@supper.view(cook))
+    @supper.add(card) catch _ { panic("villagers only choose cards that they hold") }
+    story.add("{name(cook)} adds {card.name}.\n")
+  }
+
+  for cook in 0..5 { @scores[cook] += pot.share(@supper.table.pot, cook) }
+  "{story}\n----- Supper is served -----\n{@serving_page()}"
+}
+
+fn Game.serving_page(self) -> Text { serving.bowls(@supper.table.pot, @scores) }
+
+fn Game.next_supper(edit self) -> Text {
+  if @supper_number == @supper_count {
+    @is_over = true
+    return "\n{serving.final_tally(@scores)}"
+  }
+
+  // Playing last is an advantage, so the first turn moves round the table.
+  @supper = Supper.deal(edit @rng, @supper_number % 5)
+  @supper_number += 1
+  @begin_supper()
+}

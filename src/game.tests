@@ -1,0 +1,47 @@
+fn begun(seed: Int, supper_count: SupperCount) -> Game {
+  var game = Game.new(seed, supper_count)
+  _ = game.begin()
+  game
+}
+
+fn Game.finish_supper(edit self, line: Str) {
+  while not @is_served() { _ = @respond(line) }
+}
+
+test "the scores add up to all the soups, and each cook leads one supper in five" (seed: Int) {
+  var game = begun(seed, 5), soup = 0, leaders = List<Int>()
+  while not game.is_over {
+    game.finish_supper("1")
+    soup += pot.worth(game.supper.table.pot)
+    leaders.push(game.supper.table.pot[0].cook)
+    _ = game.respond("look")
+    _ = game.respond("")
+  }
+
+  expect game.scores.sum() == 120 * soup
+  expect leaders == [0, 1, 2, 3, 4]
+}
+
+test "a player who only adds water gets nothing" (seed: Int) {
+  var game = begun(seed, 1)
+  game.finish_supper("pass")
+  expect game.scores[player] == 0
+}
+
+test "a line that's refused doesn't cost the turn" {
+  var game = begun(1, 1)
+  before = game.supper.view(player)
+  missing = Ingredient.all.first_where(card => not before.choices().has(card)) else panic("5 cards")
+  expect game.respond(missing.name).starts_with("You have no {missing.name}.\n")
+  expect game.respond(each("0", "7", "-9223372036854775808")).starts_with("Choose a number from 1")
+  expect game.respond("turnip").starts_with("I don't know that one.")
+  expect game.respond("").starts_with("\nWhat will you add?")
+  expect game.supper.view(player) == before
+}
+
+test "nothing can be added to a soup that's been served" {
+  var game = begun(1, 1)
+  game.finish_supper("1")
+  expect game.respond(each("1", "water"))
+    == "This soup has been served.\n\nPress Enter for the final tally.\n"
+}
