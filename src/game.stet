@@ -2,6 +2,7 @@
 import random
 import ./commands
 import ./cookbook
+import ./explanation
 import ./pot
 import ./recipes { Ingredient }
 import ./serving { Scores }
@@ -104,7 +105,10 @@ fn Game.play_on(edit self) -> Text {
   "{story}\n----- Supper is served -----\n{@serving_page()}"
 }
 
-fn Game.serving_page(self) -> Text { serving.bowls(@supper.table.pot, @scores) }
+fn Game.serving_page(self) -> Text {
+  gifts = @supper.table.pot
+  "{explanation.page(gifts)}\n{serving.bowls(gifts, @scores)}"
+}
 
 fn Game.next_supper(edit self) -> Text {
   if @supper_number == @supper_count {

@@ -2,7 +2,7 @@
 part proofs/pot
 
 import arrays
-import ./recipes { Helpings, Ingredient }
+import ./recipes { Flavor, Helpings, Ingredient }
 import ./shapley { Group, Seat, Worths, everybody, has, joined, nobody, order_count }
 
 pub data Gift { cook: Seat, ingredient: Ingredient }
@@ -37,6 +37,12 @@ pub fn worths(pot: [Gift]) -> Worths {
 
 // Returns a cook's share, in 120ths of a spoonful.
 pub fn share(pot: [Gift], cook: Seat) -> Int { shapley.share(worths(pot), cook) }
+
+// The part of a cook's share that comes from one flavor. A soup's worth is a sum over the flavors,
+// and an average of sums is a sum of averages, so these parts add up to the share.
+pub fn credit(pot: [Gift], cook: Seat, flavor: Flavor) -> Int {
+  shapley.share(arrays.filled_by(group => i32(flavor.worth(helpings(pot, group)))), cook)
+}
 
 pub proof fn shares_add_up_to_the_soup(pot: [Gift]) {
   claim share(pot, 0) + share(pot, 1) + share(pot, 2) + share(pot, 3) + share(pot, 4)

@@ -63,3 +63,14 @@ test "shares match walking through all 120 orders, however the pot is stirred" (
   rng.shuffle(edit stirred)
   expect shares(stirred) == model_shares(pot)
 }
+
+test "credits add up to each cook's share, and to each flavor's worth" (pot: List<Gift>) {
+  for cook in 0..5 {
+    expect recipes.flavors.sum(flavor => credit(pot, cook, flavor)) == share(pot, cook)
+  }
+
+  for flavor in recipes.flavors {
+    expect List.filled_by(5, cook => credit(pot, cook, flavor)).sum()
+      == 120 * flavor.worth(helpings(pot, everybody))
+  }
+}

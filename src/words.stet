@@ -1,4 +1,5 @@
 // Turns numbers and lists into words.
+import unicode/wrapping
 import ./shapley { order_count }
 
 pub fn signed(number: Int) -> Text { with_plus("{number}", number) }
@@ -32,3 +33,8 @@ pub fn listed(items: [Text]) -> Text {
 }
 
 pub fn indented(lines: Str) -> Text { lines.lines().map(line => "  {line}\n").join("") }
+
+// Wraps prose to fit a terminal of 80 columns, with room to indent it.
+pub fn paragraph(prose: Str) -> Text {
+  wrapping.at_spaces(prose, 76.0, word => F64(word.size)).map(line => "{line}\n").join("")
+}

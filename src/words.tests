@@ -10,3 +10,17 @@ expect [listed([]), listed(["a"]), listed(["a", "b"]), listed(["a", "b", "c"])]
   == ["", "a", "a and b", "a, b and c"]
 
 expect indented("a\nb\n") == "  a\n  b\n"
+
+test "an exact share reads back as the same amount" (share: i32) {
+  text = exact(share)
+  var size = 0
+  for part in text.trim_prefix("-").words() {
+    (top, bottom) = part.cut('/')
+    numerator = top.to_int() else panic("not a number")
+    denominator = (bottom else "1").to_int() else panic("not a number")
+    expect 120 % denominator == 0
+    size += numerator * 120 / denominator
+  }
+
+  expect share == if text.starts_with("-") { -size } else { size }
+}

@@ -1,0 +1,93 @@
+// Explains how a soup was divided.
+import unicode
+import ./pot { Gift }
+import ./recipes { Flavor, Ingredient, flavors }
+import ./shapley { Seat, everybody, joined, nobody }
+import ./villagers { name, player }
+import ./words { exact, indented, listed, paragraph }
+
+pub fn page(gifts: [Gift]) -> Text {
+  remarks = copied_gifts(gifts) + twins(gifts) + bystanders(gifts)
+  table = "Who gets the credit for each flavor, in spoonfuls:\n{indented(credit_table(gifts))}"
+  if remarks.is_empty() { table } else { "{table}\n{paragraph(remarks.join(" "))}" }
+}
+
+// Each row adds up to a flavor's worth, and each column to a cook's share.
+fn credit_table(gifts: [Gift]) -> Text {
+  soup = pot.helpings(gifts, everybody)
+  var rows = List<List<Text>>()
+  rows.push(row("", "worth", cook => name(cook)))
+  for flavor in flavors {
+    if flavor.worth(soup) == 0 { continue }
+    title: Text = match flavor {
+      :plain(card) => if soup[Int(card)] > 1 { "{card.name} x{soup[Int(card)]}" } else { card.name }
+      :blend(blend) => "* {blend.title}"
+    }
+
+    rows.push(row(title, "{flavor.worth(soup)}", cook => {
+      credit = pot.credit(gifts, cook, flavor)
+      if credit == 0 { "." } else { exact(credit) }
+    }))
+  }
+
+  rows.push(row("IN ALL", "{pot.worth(gifts)}", cook => exact(pot.share(gifts, cook))))
+  unicode.format_table(rows, [:left, :right, :right, :right, :right, :right, :right])
+}
+
+fn row(title: Str, worth: Str, cell: fn(Seat) -> Text) -> List<Text> {
+  var cells: List<Text> = [title, worth]
+  for cook in 0..5 { cells.push(cell(cook)) }
+  cells
+}
+
+fn own_helpings(gifts: [Gift], cook: Seat) -> recipes.Helpings {
+  pot.helpings(gifts, joined(nobody, cook))
+}
+
+fn copied_gifts(gifts: [Gift]) -> List<Text> {
+  Ingredient.all.filter_map(card => {
+    alone = Flavor.plain(card).worth(own_helpings(gifts, player))
+    rivals = cooks_where(cook => cook != player and gifts.has(Gift { cook, ingredient: card }))
+    if alone == 0 or rivals.is_empty() { return none }
+    earned = exact(pot.credit(gifts, player, :plain(card)))
+    "Your {card.name} earned {earned} and not {alone}, since {names(rivals)} added some too."
+  })
+}
+
+fn twins(gifts: [Gift]) -> List<Text> {
+  var remarks = List<Text>()
+  for cook in 0..5 {
+    alike = cooks_where(other => own_helpings(gifts, other) == own_helpings(gifts, cook))
+    if alike.size > 1 and alike[0] == cook and makes_a_difference(gifts, cook) {
+      remarks.push("{names(alike)} added the same things, and so get the same share.")
+    }
+  }
+
+  remarks
+}
+
+fn bystanders(gifts: [Gift]) -> List<Text> {
+  idle = cooks_where(cook => not makes_a_difference(gifts, cook))
+  if idle.is_empty() { return [] }
+  ["{names(idle)} made no difference to anyone's soup, and that earns nothing."]
+}
+
+fn makes_a_difference(gifts: [Gift], cook: Seat) -> Bool {
+  worths = pot.worths(gifts)
+  for group in 0..32 {
+    if shapley.gain(worths, group, cook) != 0 { return true }
+  }
+
+  false
+}
+
+fn cooks_where(test: fn(Seat) -> Bool) -> List<Seat> {
+  var cooks = List<Seat>()
+  for cook in 0..5 {
+    if test(cook) { cooks.push(cook) }
+  }
+
+  cooks
+}
+
+fn names(cooks: [Seat]) -> Text { listed(cooks.map(cook => name(cook))) }

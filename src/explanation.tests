@@ -1,0 +1,28 @@
+fn gifts_of(pairs: [(Seat, Ingredient)]) -> List<Gift> {
+  pairs.map(((cook, ingredient)) => Gift { cook, ingredient })
+}
+
+test "a supper with a copy, a partnership, twins and a bystander" {
+  gifts = gifts_of([(0, :tomato), (1, :tomato), (2, :basil), (3, :water), (4, :chili)])
+  expect page(gifts) == """
+    Who gets the credit for each flavor, in spoonfuls:
+                      worth    You  Magda   Otto  Fenna  Bram
+      tomato x2           5  2 1/2  2 1/2      .      .     .
+      basil               2      .      .      2      .     .
+      chili               3      .      .      .      .     3
+      * summer broth      8  1 1/3  1 1/3  5 1/3      .     .
+      * scorch           -6      .      .     -3      .    -3
+      IN ALL             12  3 5/6  3 5/6  4 1/3      0     0
+
+    Your tomato earned 2 1/2 and not 4, since Magda added some too. You and
+    Magda added the same things, and so get the same share. Fenna made no
+    difference to anyone's soup, and that earns nothing.
+
+    """
+}
+
+test "the table leaves out no flavor that anyone gets credit for" (gifts: List<Gift>, cook: Seat) {
+  for flavor in flavors {
+    expect flavor.worth(pot.helpings(gifts, everybody)) != 0 or pot.credit(gifts, cook, flavor) == 0
+  }
+}
