@@ -1,12 +1,23 @@
 // Reads the lines that the player types.
 import ./recipes { Ingredient }
+import ./shapley { Seat }
+import ./villagers { player, seat_named }
 
-pub type Command = go_on | add(Ingredient) | add_numbered(Int) | look | cookbook | help | quit
+pub type Command =
+  | go_on
+  | add(Ingredient)
+  | add_numbered(Int)
+  | why(Seat)
+  | look
+  | cookbook
+  | help
+  | quit
 
 pub const help: Text = """
   onion, 3   add that card from your pantry, by its name or its number
   pass       add water, which changes nothing
   look       see the pot and your pantry again
+  why otto   see how a cook's share is worked out; why alone shows yours
   cookbook   see what combines and what clashes
   quit       leave the table
 
@@ -17,6 +28,8 @@ pub fn parse(line: Str) -> Command? {
   match lower.words().list() {
     [] => :go_on
     ["pass"] => :add(:water)
+    ["why"] => :why(player)
+    ["why", cook] => :why(try seat_named(cook))
     ["look"] => :look
     ["cookbook"] => :cookbook
     ["help"] | ["?"] => :help
@@ -35,4 +48,10 @@ test "a card is named or numbered, in any case and spacing" {
   expect parse(each("pass", "water")) == :add(:water)
   expect parse("  ") == :go_on
   expect parse(each("turnip", "add", "onion leek", "99999999999999999999")) is none
+}
+
+test "why asks about a cook" {
+  expect parse(each("why", "why me")) == :why(0)
+  expect parse("Why Bram") == :why(4)
+  expect parse("why not") is none
 }

@@ -2,9 +2,9 @@
 import unicode
 import ./pot { Gift }
 import ./recipes { Flavor, Ingredient, flavors }
-import ./shapley { Seat, everybody, joined, nobody }
+import ./shapley { Group, Seat, everybody, has, joined, nobody }
 import ./villagers { name, player }
-import ./words { exact, indented, listed, paragraph }
+import ./words { exact, indented, listed, paragraph, signed }
 
 pub fn page(gifts: [Gift]) -> Text {
   remarks = copied_gifts(gifts) + twins(gifts) + bystanders(gifts)
@@ -79,6 +79,44 @@ fn makes_a_difference(gifts: [Gift], cook: Seat) -> Bool {
   }
 
   false
+}
+
+// Shows one cook's share as the average that defines it.
+pub fn why(gifts: [Gift], cook: Seat) -> Text {
+  worths = pot.worths(gifts)
+  var rows = List<List<Text>>()
+  for earlier, place in ["first", "second", "third", "fourth", "last"] {
+    rows.push(["arriving {place}", exact(shapley.average_gain_after(worths, cook, earlier))])
+  }
+
+  rows.push(["THE AVERAGE", exact(pot.share(gifts, cook))])
+  whose = if cook == player { "your" } else { "{name(cook)}'s" }
+  introduction = "Imagine the cooks arriving one by one, each with all their gifts. "
+    + "They could do so in 120 orders, with 24 for each place in the line. "
+    + "Here's what {whose} gifts add to the soup, on average, in each place:"
+
+  paragraph(introduction) + indented(unicode.format_table(rows, [])) + best_and_worst(gifts, cook)
+}
+
+fn best_and_worst(gifts: [Gift], cook: Seat) -> Text {
+  worths = pot.worths(gifts)
+  var best: Group = nobody, worst: Group = nobody
+  for group in 0..32 {
+    if has(group, cook) { continue }
+    gain = shapley.gain(worths, group, cook)
+    if gain > shapley.gain(worths, best, cook) { best = group }
+    if gain < shapley.gain(worths, worst, cook) { worst = group }
+  }
+
+  most = signed(shapley.gain(worths, best, cook))
+  least = signed(shapley.gain(worths, worst, cook))
+  if best == worst { return "It's {most}, whoever came before.\n" }
+  "At best it's {most}, {company(best)}.\nAt worst it's {least}, {company(worst)}.\n"
+}
+
+fn company(group: Group) -> Text {
+  if group == nobody { return "alone with the stone" }
+  "after {listed(cooks_where(cook => has(group, cook)).map(cook => villagers.object_name(cook)))}"
 }
 
 fn cooks_where(test: fn(Seat) -> Bool) -> List<Seat> {

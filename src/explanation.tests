@@ -26,3 +26,22 @@ test "the table leaves out no flavor that anyone gets credit for" (gifts: List<G
     expect flavor.worth(pot.helpings(gifts, everybody)) != 0 or pot.credit(gifts, cook, flavor) == 0
   }
 }
+
+test "why shows that an onion matters less once there's another" {
+  gifts = gifts_of([(0, :onion), (1, :onion), (2, :leek)])
+  expect why(gifts, 1) == """
+    Imagine the cooks arriving one by one, each with all their gifts. They could
+    do so in 120 orders, with 24 for each place in the line. Here's what Magda's
+    gifts add to the soup, on average, in each place:
+      arriving first   6
+      arriving second  5
+      arriving third   4
+      arriving fourth  3
+      arriving last    2
+      THE AVERAGE      4
+    At best it's +6, alone with the stone.
+    At worst it's +2, after you.
+
+    """
+  expect why(gifts, 2).ends_with("It's +3, whoever came before.\n")
+}

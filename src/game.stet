@@ -48,6 +48,7 @@ pub fn Game.respond(edit self, line: Str) -> Text {
     :go_on => if @is_served() { @next_supper() } else { "" }
     :add(card) => @add(card)
     :add_numbered(number) => @add_numbered(number)
+    :why(cook) => explanation.why(@supper.table.pot, cook)
     :look => if @is_served() { @serving_page() } else { turn_screen.page(@supper.view(player)) }
     :cookbook => "{cookbook.page()}\n"
     :help => commands.help
@@ -69,7 +70,7 @@ fn Game.prompt(self) -> Text {
   }
 
   next = if @supper_number < @supper_count { "the next supper" } else { "the final tally" }
-  "\nPress Enter for {next}.\n"
+  "\nPress Enter for {next}, or ask why, as in \"why magda\".\n"
 }
 
 fn Game.add_numbered(edit self, number: Int) -> Text {

@@ -42,6 +42,6 @@ test "a line that's refused doesn't cost the turn" {
 test "nothing can be added to a soup that's been served" {
   var game = begun(1, 1)
   game.finish_supper("1")
-  expect game.respond(each("1", "water"))
-    == "This soup has been served.\n\nPress Enter for the final tally.\n"
+  expect game.respond(each("1", "water")) == "This soup has been served.\n{game.prompt()}"
+  expect game.prompt().starts_with("\nPress Enter for the final tally")
 }

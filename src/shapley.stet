@@ -55,6 +55,16 @@ pub fn share(worths: Worths, seat: Seat) -> Int {
   total
 }
 
+// A cook's average gain, in 120ths, over the 24 orders in which `earlier` cooks join before them.
+pub fn average_gain_after(worths: Worths, seat: Seat, earlier: Int) -> Int {
+  var total = 0
+  for group in 0..32 {
+    if size(group) == earlier { total += orders_after(earlier) * gain(worths, group, seat) }
+  }
+
+  total * (order_count / 24)
+}
+
 // The definition of a share: a cook's gain, added up over every order in which the `waiting` cooks
 // who aren't in `group` might join it.
 pub spec fn total_over_orders(worths: Worths, seat: Seat, group: Group, waiting: Int) -> Int {

@@ -14,3 +14,8 @@ test "a vote that needs four of five, one of whom has a veto" {
   worths: Worths = arrays.filled_by(group => if has(group, 4) and size(group) >= 4 { 1 } else { 0 })
   expect shares(worths) == [18, 18, 18, 18, 48]
 }
+
+test "a share is the average over the five places in the line" (worths: Worths, seat: Seat) {
+  expect List.filled_by(5, earlier => average_gain_after(worths, seat, earlier)).sum()
+    == 5 * share(worths, seat)
+}

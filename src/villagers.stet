@@ -26,6 +26,16 @@ pub fn name(seat: Seat) -> Str {
   if seat == player { "You" } else { villager_at(seat).title }
 }
 
+// The name as it's written in the middle of a sentence.
+pub fn object_name(seat: Seat) -> Str {
+  if seat == player { "you" } else { name(seat) }
+}
+
+// Finds a cook by their name in lower case.
+pub fn seat_named(word: Str) -> Seat? {
+  if word == "me" or word == "you" { player } else { Int(try Villager.from_name(word)) + 1 }
+}
+
 // The gift that the player would miss most, or none if no gift of theirs is earning anything.
 pub fn best_gift(gifts: [Gift]) -> Ingredient? {
   share = pot.share(gifts, player)
