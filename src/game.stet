@@ -4,6 +4,7 @@ import ./commands
 import ./cookbook
 import ./explanation
 import ./pot
+import ./promises
 import ./recipes { Ingredient }
 import ./serving { Scores }
 import ./supper { Supper }
@@ -118,7 +119,7 @@ fn Game.next_supper(edit self) -> Text {
   }
 
   // Playing last is an advantage, so the first turn moves round the table.
-  @supper = Supper.deal(edit @rng, @supper_number % 5)
+  @supper = Supper.deal(edit @rng, @supper_number % 5, promises.liars(@supper.table))
   @supper_number += 1
   @begin_supper()
 }

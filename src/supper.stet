@@ -2,6 +2,7 @@
 import arrays
 import random
 import ./pot { Gift }
+import ./promises { Offer, Promise }
 import ./recipes { Ingredient }
 import ./shapley { Seat }
 
@@ -10,7 +11,12 @@ pub const turns_each = 3
 const turns_in_all = 5 * turns_each
 
 // What everyone at the table knows.
-pub data Table { first_cook: Seat, pot: List<Gift> = [] }
+pub data Table {
+  first_cook: Seat,
+  pot: List<Gift> = [],
+  promises: List<Promise> = [],
+  earlier_liars: List<Seat> = [],  // These broke a promise at the supper before this one.
+}
 
 // Returns the cook whose turn it is, or none if the soup is ready.
 pub fn Table.next_cook(self) -> Seat? {
@@ -39,14 +45,14 @@ pub type Supper { pantries: [List<Ingredient>; 5], pub readonly table: Table }
 
 pub type NotInPantry { pub ingredient: Ingredient }
 
-pub fn Supper.deal(edit rng: random.Rng, first_cook: Seat) -> Supper {
+pub fn Supper.deal(edit rng: random.Rng, first_cook: Seat, earlier_liars: [Seat] = []) -> Supper {
   var deck = Ingredient.all.flat_map(ingredient => List.filled(ingredient.cards, ingredient))
   rng.shuffle(edit deck)
   pantries: [List<Ingredient>; 5] = arrays.filled_by(seat => {
     deck[seat * pantry_size..(seat + 1) * pantry_size].sorted_by(ingredient => Int(ingredient))
   })
 
-  Supper { pantries, table: Table { first_cook } }
+  Supper { pantries, table: Table { first_cook, earlier_liars } }
 }
 
 pub fn Supper.view(self, cook: Seat) -> View {
@@ -84,6 +90,16 @@ pub fn Supper.add(edit self, ingredient: Ingredient) {
   }
 
   @table.pot.push(Gift { cook: giver, ingredient })
+}
+
+// The cook whose turn it is makes a promise. They needn't hold the card.
+pub fn Supper.promise(edit self, offer: Offer) {
+  require @table.next_cook() is not none
+  claim @pantries == old @pantries and @table.pot == (old @table).pot
+
+  cook = @table.next_cook() else panic("the soup is ready")
+  if promises.refusal(@table, cook, offer) is some(reason) { fail reason }
+  @table.promises.push(Promise { cook, offer, made_at: @table.pot.size })
 }
 
 // How many of a card a cook has, between their pantry and the pot.

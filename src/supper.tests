@@ -30,3 +30,12 @@ test "a card leaves the pantry, and can't be added again" {
   expect supper.add(:onion) fails NotInPantry { ingredient: :onion }
   expect supper.table.next_cook() == 0
 }
+
+test "a promise is public, and doesn't use up the turn" {
+  var supper = dealt(1, first_cook: 2)
+  offer = Offer { gives: :basil, wants: :tomato }
+  supper.promise(offer)
+  expect supper.promise(offer) fails :already_promised
+  expect supper.view(0).table.promises == [Promise { cook: 2, offer, made_at: 0 }]
+  expect supper.table.next_cook() == 2
+}

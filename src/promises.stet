@@ -1,0 +1,58 @@
+// Hints at partnerships. A promise is only talk: it may be a bluff, and it never changes a share.
+import ./recipes { Blend, Ingredient }
+import ./shapley { Seat }
+import ./supper { Table }
+
+// "If anyone adds `wants`, I'll add `gives` on my next turn."
+pub data Offer { gives: Ingredient, wants: Ingredient }
+
+// `made_at` is how many gifts were in the pot. A cook speaks on their turn, before they add.
+pub data Promise { cook: Seat, offer: Offer, made_at: Size }
+
+// A promise has lapsed if its cook ran out of turns before anyone took it up.
+pub type Standing = waiting | due | kept | broken | lapsed
+
+pub fn Promise.standing(self, table: Table) -> Standing {
+  var is_due = false
+  for gift in table.pot[@made_at..] {
+    if gift.cook == @cook and gift.ingredient == @offer.gives { return :kept }
+    if gift.cook == @cook and is_due { return :broken }
+    if gift.ingredient == @offer.wants { is_due = true }
+  }
+
+  if table.turns_left(@cook) == 0 { :lapsed } else if is_due { :due } else { :waiting }
+}
+
+pub fn open_promises(table: Table) -> List<Promise> {
+  table.promises.filter(promise => promise.standing(table) is :waiting | :due)
+}
+
+// The cooks who have broken a promise at this supper.
+pub fn liars(table: Table) -> List<Seat> {
+  broken = table.promises.filter(promise => promise.standing(table) == :broken)
+  broken.map(promise => promise.cook)
+}
+
+// The village remembers a broken promise for the rest of that supper, and all of the next.
+pub fn is_believed(table: Table, cook: Seat) -> Bool {
+  not table.earlier_liars.has(cook) and not liars(table).has(cook)
+}
+
+pub table Refusal  | message: Str {
+  last_turn        | "This is your last turn, so it's too late to promise anything."
+  already_promised | "One promise at a time, please."
+  not_partners     | "Those two don't combine. The cookbook shows what does."
+  already_in_pot   | "What you're asking for is in the pot already."
+}
+
+pub fn refusal(table: Table, cook: Seat, offer: Offer) -> Refusal? {
+  are_partners = offer.gives != offer.wants and Blend.all.any(blend => {
+    blend.worth > 0 and blend.needs.has(offer.gives) and blend.needs.has(offer.wants)
+  })
+
+  if table.turns_left(cook) < 2 { return :last_turn }
+  if open_promises(table).any(promise => promise.cook == cook) { return :already_promised }
+  if not are_partners { return :not_partners }
+  if table.pot.any(gift => gift.ingredient == offer.wants) { return :already_in_pot }
+  none
+}
