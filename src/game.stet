@@ -98,9 +98,20 @@ fn Game.play_on(edit self) -> Text {
   var story = ""
   while @supper.table.next_cook() is some(cook) {
     if cook == player { return "{story}\n{turn_screen.page(@supper.view(player))}" }
-    card = villagers.choose_card(@supper.view(cook))
+    view = @supper.view(cook)
+    card = villagers.choose_card(view)
+    offer = villagers.choose_offer(view, card)
+    if offer is some(made) {
+      @supper.promise(made) catch _ { panic("villagers only make offers that are allowed") }
+    }
+
     @supper.add(card) catch _ { panic("villagers only choose cards that they hold") }
     story.add("{name(cook)} adds {card.name}.\n")
+    if offer is some(made) {
+      story.add(
+        "  \"If anyone has {made.wants.name}, I could find {made.gives.name} to go with it.\"\n"
+      )
+    }
   }
 
   for cook in 0..5 { @scores[cook] += pot.share(@supper.table.pot, cook) }

@@ -45,3 +45,12 @@ test "nothing can be added to a soup that's been served" {
   expect game.respond(each("1", "water")) == "This soup has been served.\n{game.prompt()}"
   expect game.prompt().starts_with("\nPress Enter for the final tally")
 }
+
+test "Otto never breaks a promise" (seed: Int, picks: List<Pick>) {
+  var game = begun(seed, 1)
+  for pick in picks { _ = game.respond("{pick}") }
+  game.finish_supper("1")
+  expect not promises.liars(game.supper.table).has(2)
+}
+
+type Pick = Int where 1 <= it <= 6

@@ -1,13 +1,35 @@
 // What the player sees on their turn: the pot so far, and what each of their cards would do to it.
 import unicode
 import ./pot { Gift }
+import ./promises
 import ./recipes { Blend, Ingredient }
 import ./shapley { Seat, everybody }
-import ./supper { View, turns_each }
-import ./villagers { name }
+import ./supper { Table, View, turns_each }
+import ./villagers { name, player }
 import ./words { indented, rounded, signed, with_plus }
 
-pub fn page(view: View) -> Text { "{pot_so_far(view.table.pot)}\n{pantry(view)}" }
+pub fn page(view: View) -> Text {
+  "{pot_so_far(view.table.pot)}{open_promises(view.table)}\n{pantry(view)}"
+}
+
+fn open_promises(table: Table) -> Text {
+  var lines = ""
+  for promise in promises.open_promises(table) {
+    gives = promise.offer.gives.name
+    wants = promise.offer.wants.name
+    terms = if promise.standing(table) == :due {
+      "now that {wants} is in"
+    } else {
+      "if anyone adds {wants}"
+    }
+
+    verb = if promise.cook == player { "have" } else { "has" }
+    doubt = if promises.is_believed(table, promise.cook) { "" } else { " Nobody believes it." }
+    lines.add("{name(promise.cook)} {verb} promised {gives}, {terms}.{doubt}\n")
+  }
+
+  if lines.is_empty() { "" } else { "\n{lines}" }
+}
 
 fn pot_so_far(gifts: [Gift]) -> Text {
   if gifts.is_empty() { return "There's nothing in the pot but the stone.\n" }
@@ -19,7 +41,7 @@ fn pot_so_far(gifts: [Gift]) -> Text {
     + indented(unicode.format_table(rows, [:left, :right, :left]))
 }
 
-pub fn gift_list(gifts: [Gift], cook: Seat) -> Text {
+fn gift_list(gifts: [Gift], cook: Seat) -> Text {
   gifts.filter(gift => gift.cook == cook).map(gift => gift.ingredient.name).join(", ")
 }
 

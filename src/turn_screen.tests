@@ -1,4 +1,4 @@
-import ./supper { Table }
+import ./promises { Offer, Promise }
 
 test "each card shows what it would do to the soup and to the player's share" {
   gifts: List<Gift> = [Gift { cook: 3, ingredient: :onion }, Gift { cook: 4, ingredient: :cream }]
@@ -30,4 +30,23 @@ test "each card shows what it would do to the soup and to the player's share" {
 test "the pot begins with a stone" {
   view = View { cook: 0, pantry: [], table: Table { first_cook: 0 } }
   expect page(view).starts_with("There's nothing in the pot but the stone.\n")
+}
+
+test "open promises are listed, with a warning about a known liar" {
+  table = Table {
+    first_cook: 2,
+    pot: [Gift { cook: 2, ingredient: :onion }, Gift { cook: 3, ingredient: :tomato }],
+    promises: [
+      Promise { cook: 2, offer: Offer { gives: :basil, wants: :tomato }, made_at: 0 },
+      Promise { cook: 3, offer: Offer { gives: :leek, wants: :potato }, made_at: 1 },
+    ],
+    earlier_liars: [3],
+  }
+
+  expect open_promises(table) == """
+
+    Otto has promised basil, now that tomato is in.
+    Fenna has promised leek, if anyone adds potato. Nobody believes it.
+
+    """
 }

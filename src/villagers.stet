@@ -1,6 +1,7 @@
 // The computer cooks, and how they choose. Each decides from its own View of the supper.
 import ./pot { Gift }
-import ./recipes { Ingredient }
+import ./promises { Offer }
+import ./recipes { Blend, Ingredient }
 import ./shapley { Seat }
 import ./supper { View }
 
@@ -9,12 +10,15 @@ pub const player: Seat = 0
 // The villagers sit in this order after the player. `envy` is how much of their own share they'd
 // give up to cut the player's, as a percentage of the cut. One who `copies` duplicates the player's
 // best gift whenever that costs nothing, even with a better card in hand.
-pub table Villager | title: Str | envy: Int | copies: Bool {
-  magda            | "Magda"    | 50        | true
-  otto             | "Otto"     | 0         | false
-  fenna            | "Fenna"    | 25        | false
-  bram             | "Bram"     | 75        | false
+pub table Villager | title: Str | envy: Int | copies: Bool | talk: Talk {
+  magda            | "Magda"    | 50        | true         | :silent
+  otto             | "Otto"     | 0         | false        | :honest
+  fenna            | "Fenna"    | 25        | false        | :sly
+  bram             | "Bram"     | 75        | false        | :silent
 }
+
+// An honest cook keeps every promise. A sly one bluffs, and keeps a promise only if it pays.
+pub type Talk = silent | honest | sly
 
 pub fn villager_at(seat: Seat) -> Villager {
   require seat != player
@@ -57,6 +61,7 @@ pub fn choose_card(view: View) -> Ingredient {
   claim result == :water or view.pantry.has(result)
 
   villager = villager_at(view.cook)
+  if villager.talk == :honest and card_owed(view) is some(card) { return card }
   if villager.copies and card_to_copy(view) is some(card) { return card }
 
   // Water comes last, so a card is played if it's no worse.
@@ -72,6 +77,76 @@ fn card_to_copy(view: View) -> Ingredient? {
 }
 
 fn appeal(view: View, card: Ingredient) -> Int {
-  gifts = view.pot_with(card)
+  gifts = expected_pot(view, card)
   100 * pot.share(gifts, view.cook) - villager_at(view.cook).envy * pot.share(gifts, player)
+}
+
+// The pot after this card, and after the promises that would then be due from trusted cooks.
+fn expected_pot(view: View, card: Ingredient) -> List<Gift> {
+  var gifts = view.pot_with(card)
+  for promise in promises.open_promises(view.table) {
+    if promise.cook == view.cook or not promises.is_believed(view.table, promise.cook) { continue }
+    if gifts.any(gift => gift.ingredient == promise.offer.wants) {
+      gifts.push(Gift { cook: promise.cook, ingredient: promise.offer.gives })
+    }
+  }
+
+  gifts
+}
+
+fn card_owed(view: View) -> Ingredient? {
+  promise = try view.table.promises.first_where(promise => {
+    promise.cook == view.cook and promise.standing(view.table) == :due
+  })
+
+  if view.pantry.has(promise.offer.gives) { promise.offer.gives } else { none }
+}
+
+// The partnership that a villager hints at, if any, on the turn when they add `card`.
+pub fn choose_offer(view: View, card: Ingredient) -> Offer? {
+  require view.cook != player
+
+  talk = villager_at(view.cook).talk
+  if talk == :silent { return none }
+  gifts = view.pot_with(card)
+  offers = partnerships(gifts).filter(offer => {
+    promises.refusal(view.table, view.cook, offer) is none and not view.pantry.has(offer.wants)
+  })
+
+  // A bluff pays when the card that it lures into the pot suits one of the bluffer's own gifts.
+  if talk == :sly and best_offer(view.cook, gifts, offers, is_kept: false) is some(bluff) {
+    return bluff
+  }
+
+  best_offer(view.cook, gifts, offers.filter(offer => view.pantry.has(offer.gives)), is_kept: true)
+}
+
+// The pairs of cards that are all that's missing from some combination, both ways round.
+fn partnerships(gifts: [Gift]) -> List<Offer> {
+  var offers = List<Offer>()
+  for blend in Blend.all {
+    missing = blend.needs.filter(needed => not gifts.any(gift => gift.ingredient == needed))
+    if blend.worth > 0 and missing is [a, b] {
+      offers.push(Offer { gives: a, wants: b })
+      offers.push(Offer { gives: b, wants: a })
+    }
+  }
+
+  offers
+}
+
+// The offer that would raise the cook's share most if the player took it up, if any would.
+fn best_offer(cook: Seat, gifts: [Gift], offers: [Offer], is_kept: Bool) -> Offer? {
+  var best: Offer? = none, best_share = pot.share(gifts, cook)
+  for offer in offers {
+    var imagined = gifts + [Gift { cook: player, ingredient: offer.wants }]
+    if is_kept { imagined.push(Gift { cook, ingredient: offer.gives }) }
+    share = pot.share(imagined, cook)
+    if share > best_share {
+      best = offer
+      best_share = share
+    }
+  }
+
+  best
 }

@@ -1,3 +1,4 @@
+import ./promises { Promise }
 import ./supper { Table }
 
 fn gifts_of(pairs: [(Seat, Ingredient)]) -> List<Gift> {
@@ -34,4 +35,34 @@ test "envy tips a close choice toward a copy or a clash" {
 
 test "a villager with only harmful cards adds water" {
   expect choose_card(view_for(:otto, [:lemon], [(0, :cream)])) == :water
+}
+
+const basil_for_tomato = Offer { gives: :basil, wants: :tomato }
+
+test "Otto hints at a partnership that he can complete, and Bram says nothing" {
+  expect choose_offer(view_for(:otto, [:onion, :basil], []), :onion) == basil_for_tomato
+  expect choose_offer(view_for(:otto, [:onion, :basil, :tomato], []), :onion) is none
+  expect choose_offer(view_for(:bram, [:onion, :basil], []), :onion) is none
+}
+
+test "Fenna promises bacon that she doesn't have, to lure beans to her chili" {
+  expect choose_offer(view_for(:fenna, [:chili], []), :chili)
+    == Offer { gives: :bacon, wants: :beans }
+  expect choose_offer(view_for(:otto, [:chili], []), :chili) is none
+}
+
+test "Otto keeps his word when another card would pay better, and Fenna doesn't" {
+  (villager, expected) = each((Villager.otto, Ingredient.basil), (Villager.fenna, Ingredient.fish))
+  var view = view_for(villager, [:basil, :fish], [(4, :tomato)])
+  view.table.promises.push(Promise { cook: view.cook, offer: basil_for_tomato, made_at: 0 })
+  expect choose_card(view) == expected
+}
+
+test "a villager takes up a promise, unless it comes from a liar" {
+  var view = view_for(:otto, [:tomato, :onion], [(0, :water)])
+  expect choose_card(view) == :onion
+  view.table.promises.push(Promise { cook: 0, offer: basil_for_tomato, made_at: 0 })
+  expect choose_card(view) == :tomato
+  view.table.earlier_liars.push(0)
+  expect choose_card(view) == :onion
 }
