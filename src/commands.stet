@@ -1,4 +1,5 @@
 // Reads the lines that the player types.
+import ./promises { Offer }
 import ./recipes { Ingredient }
 import ./shapley { Seat }
 import ./villagers { player, seat_named }
@@ -7,6 +8,7 @@ pub type Command =
   | go_on
   | add(Ingredient)
   | add_numbered(Int)
+  | offer(Offer)
   | why(Seat)
   | look
   | cookbook
@@ -17,6 +19,9 @@ pub const help: Text = """
   onion, 3   add that card from your pantry, by its name or its number
   pass       add water, which changes nothing
   look       see the pot and your pantry again
+  offer basil for tomato
+             promise to add basil on your next turn if anyone adds tomato.
+             You may bluff, but then nobody believes you at the next supper
   why otto   see how a cook's share is worked out; why alone shows yours
   cookbook   see what combines and what clashes
   quit       leave the table
@@ -28,6 +33,12 @@ pub fn parse(line: Str) -> Command? {
   match lower.words().list() {
     [] => :go_on
     ["pass"] => :add(:water)
+    ["offer", gives, "for", wants] => {
+      :offer(Offer {
+        gives: try Ingredient.from_name(gives),
+        wants: try Ingredient.from_name(wants),
+      })
+    }
     ["why"] => :why(player)
     ["why", cook] => :why(try seat_named(cook))
     ["look"] => :look
@@ -54,4 +65,9 @@ test "why asks about a cook" {
   expect parse(each("why", "why me")) == :why(0)
   expect parse("Why Bram") == :why(4)
   expect parse("why not") is none
+}
+
+test "an offer names two cards" {
+  expect parse("offer basil for tomato") == :offer(Offer { gives: :basil, wants: :tomato })
+  expect parse(each("offer", "offer basil", "offer basil for turnip")) is none
 }

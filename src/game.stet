@@ -4,7 +4,7 @@ import ./commands
 import ./cookbook
 import ./explanation
 import ./pot
-import ./promises
+import ./promises { Offer }
 import ./recipes { Ingredient }
 import ./serving { Scores }
 import ./supper { Supper }
@@ -49,6 +49,7 @@ pub fn Game.respond(edit self, line: Str) -> Text {
     :go_on => if @is_served() { @next_supper() } else { "" }
     :add(card) => @add(card)
     :add_numbered(number) => @add_numbered(number)
+    :offer(offer) => @offer(offer)
     :why(cook) => explanation.why(@supper.table.pot, cook)
     :look => if @is_served() { @serving_page() } else { turn_screen.page(@supper.view(player)) }
     :cookbook => "{cookbook.page()}\n"
@@ -67,7 +68,7 @@ fn Game.is_served(self) -> Bool { @supper.table.next_cook() is none }
 fn Game.prompt(self) -> Text {
   if @is_over { return "" }
   if not @is_served() {
-    return "\nWhat will you add? (a name or a number, cookbook, help)\n"
+    return "\nWhat will you add? (a name or a number; offer, why, cookbook, help)\n"
   }
 
   next = if @supper_number < @supper_count { "the next supper" } else { "the final tally" }
@@ -87,6 +88,14 @@ fn Game.add(edit self, card: Ingredient) -> Text {
   if @is_served() { return already_served }
   @supper.add(card) catch _ { return "You have no {card.name}.\n" }
   "\nYou add {card.name}.\n{@play_on()}"
+}
+
+fn Game.offer(edit self, offer: Offer) -> Text {
+  if @is_served() { return already_served }
+  @supper.promise(offer) catch reason { return "{reason.message}\n" }
+  is_believed = promises.is_believed(@supper.table, player)
+  reaction = if is_believed { "Ears prick up." } else { "After last time, nobody believes you." }
+  "You promise {offer.gives.name} if anyone adds {offer.wants.name}. {reaction}\n"
 }
 
 fn Game.begin_supper(edit self) -> Text {

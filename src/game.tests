@@ -42,7 +42,8 @@ test "a line that's refused doesn't cost the turn" {
 test "nothing can be added to a soup that's been served" {
   var game = begun(1, 1)
   game.finish_supper("1")
-  expect game.respond(each("1", "water")) == "This soup has been served.\n{game.prompt()}"
+  expect game.respond(each("1", "water", "offer basil for tomato"))
+    == "This soup has been served.\n{game.prompt()}"
   expect game.prompt().starts_with("\nPress Enter for the final tally")
 }
 
@@ -54,3 +55,17 @@ test "Otto never breaks a promise" (seed: Int, picks: List<Pick>) {
 }
 
 type Pick = Int where 1 <= it <= 6
+
+test "the player can bluff, and is doubted at the next supper but not the one after" {
+  var game = begun(3, 3)
+  expect game.respond("offer lemon for cream").starts_with("Those two don't combine.")
+  expect game.respond("offer celery for carrot")
+    .starts_with("You promise celery if anyone adds carrot. Ears prick up.\n")
+  expect game.respond("carrot").contains("You have promised celery, now that carrot is in.")
+
+  for is_believed in [false, true] {
+    game.finish_supper("pass")
+    _ = game.respond("")
+    expect promises.is_believed(game.supper.table, player) == is_believed
+  }
+}
