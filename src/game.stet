@@ -3,13 +3,15 @@ import random
 import ./commands
 import ./cookbook
 import ./explanation
+import ./narration
 import ./pot
 import ./promises { Offer }
 import ./recipes { Ingredient }
 import ./serving { Scores }
+import ./shapley { Seat }
 import ./supper { Supper }
 import ./turn_screen
-import ./villagers { name, player }
+import ./villagers { player }
 
 pub type SupperCount = Int where it >= 1, "has to be at least 1"
 
@@ -20,6 +22,13 @@ const welcome: Text = """
   adds three things. Your bowl is the difference that you really made: what you
   added to the soup, on average, over all 120 orders in which the five of you
   might have arrived. The most spoonfuls wins.
+
+  Flavors combine and clash, and a second onion makes the first less essential.
+  So bring what nobody else can, and mind the company:
+    Magda admires your best gift so much that she brings it too.
+    Otto hints at partnerships, and always keeps his word.
+    Fenna hints at partnerships.
+    Bram will go a little hungry to see you go hungrier.
 
   """
 
@@ -87,7 +96,8 @@ const already_served: Text = "This soup has been served.\n"
 fn Game.add(edit self, card: Ingredient) -> Text {
   if @is_served() { return already_served }
   @supper.add(card) catch _ { return "You have no {card.name}.\n" }
-  "\nYou add {card.name}.\n{@play_on()}"
+  story = narration.last_turn(@supper.table)
+  "\n{story}{@play_on()}"
 }
 
 fn Game.offer(edit self, offer: Offer) -> Text {
@@ -107,24 +117,22 @@ fn Game.play_on(edit self) -> Text {
   var story = ""
   while @supper.table.next_cook() is some(cook) {
     if cook == player { return "{story}\n{turn_screen.page(@supper.view(player))}" }
-    view = @supper.view(cook)
-    card = villagers.choose_card(view)
-    offer = villagers.choose_offer(view, card)
-    if offer is some(made) {
-      @supper.promise(made) catch _ { panic("villagers only make offers that are allowed") }
-    }
-
-    @supper.add(card) catch _ { panic("villagers only choose cards that they hold") }
-    story.add("{name(cook)} adds {card.name}.\n")
-    if offer is some(made) {
-      story.add(
-        "  \"If anyone has {made.wants.name}, I could find {made.gives.name} to go with it.\"\n"
-      )
-    }
+    @play_villager(cook)
+    story.add(narration.last_turn(@supper.table))
   }
 
   for cook in 0..5 { @scores[cook] += pot.share(@supper.table.pot, cook) }
   "{story}\n----- Supper is served -----\n{@serving_page()}"
+}
+
+fn Game.play_villager(edit self, cook: Seat) {
+  view = @supper.view(cook)
+  card = villagers.choose_card(view)
+  if villagers.choose_offer(view, card) is some(offer) {
+    @supper.promise(offer) catch _ { panic("villagers only make offers that are allowed") }
+  }
+
+  @supper.add(card) catch _ { panic("villagers only choose cards that they hold") }
 }
 
 fn Game.serving_page(self) -> Text {

@@ -1,0 +1,83 @@
+// Tells what happened on a turn, from what everyone at the table can see.
+import ./pot { Gift }
+import ./promises { Promise }
+import ./recipes { Blend }
+import ./shapley { everybody }
+import ./supper { Table }
+import ./villagers { Villager, name, player, villager_at }
+import ./words { listed, paragraph, rounded, signed, with_plus }
+
+// Tells of the latest gift in the pot.
+pub fn last_turn(table: Table) -> Text {
+  gift = table.pot.last() else panic("nothing has been added")
+  before = Table { ..table, pot: table.pot[..table.pot.size - 1] }
+  verb = if gift.cook == player { "add" } else { "adds" }
+  var story = "{name(gift.cook)} {verb} {gift.ingredient.name}{promise_outcome(before, table)}."
+
+  blends = new_blends(before.pot, table.pot)
+  if not blends.is_empty() {
+    story.add(" That makes {listed(blends.map(blend => "{blend.title} ({signed(blend.worth)})"))}.")
+  }
+
+  change = pot.share(table.pot, player) - pot.share(before.pot, player)
+  if change != 0 {
+    story.add(" Your share: {with_plus(rounded(change), change)}.")
+  }
+
+  paragraph(story) + speech(before, gift, blends, change).map(line => "    \"{line}\"\n").join("")
+}
+
+fn new_blends(before: [Gift], after: [Gift]) -> List<Blend> {
+  earlier = pot.helpings(before, everybody)
+  now = pot.helpings(after, everybody)
+  Blend.all.filter(blend => blend.is_in(now) and not blend.is_in(earlier))
+}
+
+fn promise_outcome(before: Table, after: Table) -> Text {
+  for promise in promises.open_promises(before) {
+    match promise.standing(after) {
+      :kept => return ", as promised"
+      :broken => return ", and not the promised {promise.offer.gives.name}"
+      :waiting | :due | :lapsed => {}
+    }
+  }
+
+  ""
+}
+
+// What a villager says while adding a gift, which changes the player's share by `change`.
+fn speech(before: Table, gift: Gift, blends: [Blend], change: Int) -> List<Text> {
+  if gift.cook == player { return [] }
+  villager = villager_at(gift.cook)
+  var lines = List<Text>()
+  if change < 0 and before.pot.has(Gift { cook: player, ingredient: gift.ingredient }) {
+    lines.push(copy_remark(villager, gift.ingredient.name))
+  } else if change < 0 and blends.any(blend => blend.worth < 0) {
+    lines.push(clash_remark(villager))
+  }
+
+  if before.promises.last() is some(promise) and promise.made_at == before.pot.size {
+    lines.push(hint(promise))
+  }
+
+  lines
+}
+
+table copy_remark(villager: Villager, card: Str) -> Text {
+  :magda | _ => "Oh, {card}! What a clever idea. I was just about to have it."
+  :otto  | _ => "Your {card} smelled so good, I thought we'd want more."
+  :fenna | _ => "Were you the one with the {card}? I quite forget."
+  :bram  | _ => "Anybody can bring {card}."
+}
+
+table clash_remark(villager: Villager) -> Str {
+  :magda => "Well, it was your ingredient that started it."
+  :otto  => "Oh dear. It tasted better in my head."
+  :fenna => "How odd. One of us must have made a mistake."
+  :bram  => "That's how I like it."
+}
+
+// Honest and sly cooks hint in the same words, so the words give no bluff away.
+fn hint(promise: Promise) -> Text {
+  "If anyone has {promise.offer.wants.name}, I could find {promise.offer.gives.name} to go with it."
+}

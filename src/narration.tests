@@ -1,0 +1,39 @@
+import ./promises { Offer }
+import ./recipes { Ingredient }
+
+// The player goes first, and these go in, one for each turn.
+fn told(turns: [Ingredient], made: [Promise] = []) -> Text {
+  gifts = List.filled_by(turns.size, at => Gift { cook: at % 5, ingredient: turns[at] })
+  last_turn(Table { first_cook: 0, pot: gifts, promises: made })
+}
+
+test "a turn says what it did to the player's share" {
+  expect told([:onion]) == "You add onion. Your share: +6.0.\n"
+  expect told([:onion, :leek]) == "Magda adds leek.\n"
+  expect told([:potato, :leek]) == "Magda adds leek. That makes pottage (+6). Your share: +3.0.\n"
+}
+
+test "a villager remarks on copying or spoiling the player's gift" {
+  expect told([:onion, :onion]) == """
+    Magda adds onion. Your share: -2.0.
+        "Oh, onion! What a clever idea. I was just about to have it."
+
+    """
+  expect told([:fish, :water, :water, :water, :bacon]) == """
+    Bram adds bacon. That makes brine (-6). Your share: -3.0.
+        "That's how I like it."
+
+    """
+}
+
+test "a promise is told when it's made, and when it's kept or broken" {
+  made = [Promise { cook: 2, offer: Offer { gives: :basil, wants: :tomato }, made_at: 2 }]
+  expect told([:water, :water, :leek], made)
+    == "Otto adds leek.\n    \"If anyone has tomato, I could find basil to go with it.\"\n"
+
+  taken_up: List<Ingredient> = [:water, :water, :leek, :tomato, :water, :water, :water]
+  expect told(taken_up, made) == "Magda adds water.\n"
+  expect told(taken_up + [:basil], made)
+    == "Otto adds basil, as promised. That makes summer broth (+8).\n"
+  expect told(taken_up + [:onion], made) == "Otto adds onion, and not the promised basil.\n"
+}
