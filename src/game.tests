@@ -31,9 +31,9 @@ test "a player who only adds water gets nothing" (seed: Int) {
 test "a line that's refused doesn't cost the turn" {
   var game = begun(1, 1)
   before = game.supper.view(player)
-  missing = Ingredient.all.first_where(card => not before.choices().has(card)) else panic("5 cards")
+  missing = Ingredient.all.first_where(card => not before.choices().has(card)) else panic("6 cards")
   expect game.respond(missing.name).starts_with("You have no {missing.name}.\n")
-  expect game.respond(each("0", "7", "-9223372036854775808")).starts_with("Choose a number from 1")
+  expect game.respond(each("0", "8", "-9223372036854775808")).starts_with("Choose a number from 1")
   expect game.respond("turnip").starts_with("I don't know that one.")
   expect game.respond("").starts_with("\nWhat will you add?")
   expect game.supper.view(player) == before
@@ -54,10 +54,12 @@ test "Otto never breaks a promise" (seed: Int, picks: List<Pick>) {
   expect not promises.liars(game.supper.table).has(2)
 }
 
-type Pick = Int where 1 <= it <= 6
+type Pick = Int where 1 <= it <= 7
 
 test "the player can bluff, and is doubted at the next supper but not the one after" {
-  var game = begun(3, 3)
+  var seed = 0
+  while not begun(seed, 3).supper.view(player).pantry.has(:carrot) { seed += 1 }
+  var game = begun(seed, 3)
   expect game.respond("offer lemon for cream").starts_with("Those two don't combine.")
   expect game.respond("offer celery for carrot")
     .starts_with("You promise celery if anyone adds carrot. Ears prick up.\n")

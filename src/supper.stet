@@ -1,14 +1,18 @@
 // One supper: the deal, the hidden pantries, and whose turn it is.
-import arrays
 import random
 import ./pot { Gift }
 import ./promises { Offer, Promise }
 import ./recipes { Ingredient }
 import ./shapley { Seat }
+import ./villagers { player }
 
-pub const pantry_size = 5
 pub const turns_each = 3
 const turns_in_all = 5 * turns_each
+
+// The player gets an extra card, since theirs are the gifts that everyone envies.
+fn pantry_size(seat: Seat) -> Size {
+  if seat == player { 6 } else { 5 }
+}
 
 // What everyone at the table knows.
 pub data Table {
@@ -48,9 +52,11 @@ pub type NotInPantry { pub ingredient: Ingredient }
 pub fn Supper.deal(edit rng: random.Rng, first_cook: Seat, earlier_liars: [Seat] = []) -> Supper {
   var deck = Ingredient.all.flat_map(ingredient => List.filled(ingredient.cards, ingredient))
   rng.shuffle(edit deck)
-  pantries: [List<Ingredient>; 5] = arrays.filled_by(seat => {
-    deck[seat * pantry_size..(seat + 1) * pantry_size].sorted_by(ingredient => Int(ingredient))
-  })
+  var pantries: [List<Ingredient>; 5] = [[], [], [], [], []]
+  for seat in 0..5 {
+    pantries[seat] = deck.split_off(deck.size - pantry_size(seat))
+    pantries[seat].sort_by(ingredient => Int(ingredient))
+  }
 
   Supper { pantries, table: Table { first_cook, earlier_liars } }
 }

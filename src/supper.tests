@@ -3,9 +3,9 @@ fn dealt(seed: Int, first_cook: Seat = 0) -> Supper {
   Supper.deal(edit rng, first_cook)
 }
 
-test "everyone is dealt five cards from the one deck" (seed: Int) {
+test "the player is dealt six cards and each villager five, from the one deck" (seed: Int) {
   supper = dealt(seed)
-  expect supper.pantries.all(pantry => pantry.size == 5)
+  expect supper.pantries.map(pantry => Int(pantry.size)) == [6, 5, 5, 5, 5]
   for card in Ingredient.all {
     expect supper.pantries.sum(pantry => pantry.count(held => held == card)) <= card.cards
   }

@@ -11,10 +11,10 @@ pub const player: Seat = 0
 // give up to cut the player's, as a percentage of the cut. One who `copies` duplicates the player's
 // best gift whenever that costs nothing, even with a better card in hand.
 pub table Villager | title: Str | envy: Int | copies: Bool | talk: Talk {
-  magda            | "Magda"    | 50        | true         | :silent
+  magda            | "Magda"    | 25        | true         | :silent
   otto             | "Otto"     | 0         | false        | :honest
-  fenna            | "Fenna"    | 25        | false        | :sly
-  bram             | "Bram"     | 75        | false        | :silent
+  fenna            | "Fenna"    | 10        | false        | :sly
+  bram             | "Bram"     | 50        | false        | :silent
 }
 
 // An honest cook keeps every promise. A sly one bluffs, and keeps a promise only if it pays.
