@@ -71,3 +71,34 @@ test "the player can bluff, and is doubted at the next supper but not the one af
     expect promises.is_believed(game.supper.table, player) == is_believed
   }
 }
+
+type Line =
+  | pick(Pick)
+  | card(Ingredient)
+  | offer(Ingredient, Ingredient)
+  | enter
+  | why
+  | other(Text)
+
+test "no lines crash a game, cheat the scores or overflow the terminal" (
+  seed: Int,
+  lines: List<Line>,
+) {
+  var game = begun(seed, 2), soups = Map<Int, Int>()
+  for line in lines {
+    if game.is_over { break }
+    reply = game.respond(match line {
+      :pick(number) => "{number}"
+      :card(card) => "add {card.name}"
+      :offer(gives, wants) => "offer {gives.name} for {wants.name}"
+      :enter => ""
+      :why => "why"
+      :other(text) => text
+    })
+
+    expect reply.lines().all(printed => printed.size <= 80)
+    expect reply.ends_with("\n")
+    if game.is_served() { soups[game.supper_number] = pot.worth(game.supper.table.pot) }
+    expect game.scores.sum() == 120 * soups.values().sum()
+  }
+}

@@ -11,3 +11,23 @@ grep -q "I don't know that one" out
 grep -q 'tomato + basil' out
 [ "$(grep -c 'Supper is served' out)" = 5 ]
 grep -q 'Spoonfuls in all' out
+
+# It answers each line as it comes, without waiting for the input to end.
+mkfifo moves
+"$PROGRAM" --seed 1 < moves > live &
+exec 3> moves
+echo pass >&3
+tries=0
+until grep -q 'on turn 2 of 3' live; do
+  tries=$((tries + 1))
+  [ "$tries" -le 300 ] || { echo "no answer to a move"; exit 1; }
+  sleep 0.1
+done
+exec 3>&-
+wait $!
+
+# A very long game still ends, and every line fits a terminal.
+awk 'BEGIN { for (i = 0; i < 2000; i++) printf "%d\n1\n1\nwhy bram\n\n", i % 2 + 1 }' |
+  "$PROGRAM" --seed 1 --suppers 2000 > long
+grep -q 'Spoonfuls in all' long
+awk 'length > 80 { print "too wide: " $0; bad = 1 } END { exit bad }' long
