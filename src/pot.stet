@@ -1,7 +1,6 @@
 // Divides a pot among its cooks. A pot is the list of gifts that have gone into it.
 part proofs/pot
 
-import arrays
 import ./recipes { Flavor, Helpings, Ingredient }
 import ./shapley { Group, Seat, Worths, everybody, has, joined, nobody, order_count }
 
@@ -32,7 +31,9 @@ pub fn worth(pot: [Gift]) -> Int { group_worth(pot, everybody) }
 pub fn worths(pot: [Gift]) -> Worths {
   claim every group in 0..32 { result[group] == group_worth(pot, group) }
 
-  arrays.filled_by(group => i32(group_worth(pot, group)))
+  var all: Worths = [0; 32]
+  for group in 0..32 { all[group] = i32(group_worth(pot, group)) }
+  all
 }
 
 // Returns a cook's share, in 120ths of a spoonful.
@@ -41,7 +42,12 @@ pub fn share(pot: [Gift], cook: Seat) -> Int { shapley.share(worths(pot), cook) 
 // The part of a cook's share that comes from one flavor. A soup's worth is a sum over the flavors,
 // and an average of sums is a sum of averages, so these parts add up to the share.
 pub fn credit(pot: [Gift], cook: Seat, flavor: Flavor) -> Int {
-  shapley.share(arrays.filled_by(group => i32(flavor.worth(helpings(pot, group)))), cook)
+  var flavor_worths: Worths = [0; 32]
+  for group in 0..32 {
+    flavor_worths[group] = i32(flavor.worth(helpings(pot, group)))
+  }
+
+  shapley.share(flavor_worths, cook)
 }
 
 pub proof fn shares_add_up_to_the_soup(pot: [Gift]) {

@@ -1,17 +1,22 @@
-import arrays
+// A game that's worth 1 to the groups that pass the test, and nothing to the rest.
+fn won_by(wins: fn(Group) -> Bool) -> Worths {
+  var worths: Worths = [0; 32]
+  for group in 0..32 {
+    if wins(group) { worths[group] = 1 }
+  }
+
+  worths
+}
 
 fn shares(worths: Worths) -> List<Int> { List.filled_by(5, seat => share(worths, seat)) }
 
 test "a left glove earns two thirds of a pair when two cooks bring right gloves" {
-  worths: Worths = arrays.filled_by(group => {
-    if has(group, 0) and (has(group, 1) or has(group, 2)) { 1 } else { 0 }
-  })
-
+  worths = won_by(group => has(group, 0) and (has(group, 1) or has(group, 2)))
   expect shares(worths) == [80, 20, 20, 0, 0]
 }
 
 test "a vote that needs four of five, one of whom has a veto" {
-  worths: Worths = arrays.filled_by(group => if has(group, 4) and size(group) >= 4 { 1 } else { 0 })
+  worths = won_by(group => has(group, 4) and size(group) >= 4)
   expect shares(worths) == [18, 18, 18, 18, 48]
 }
 
