@@ -74,3 +74,16 @@ test "credits add up to each cook's share, and to each flavor's worth" (pot: Lis
       == 120 * flavor.worth(helpings(pot, everybody))
   }
 }
+
+// The lemmas only cover calls that return, so this runs them on real pots.
+test "shares add up, a mimic gets the same, and water gets nothing" (others: List<Gift>) {
+  var pot = others.filter(gift => gift.cook < 3)
+  for gift in others {
+    if gift.cook == 0 { pot.push(Gift { cook: 3, ingredient: gift.ingredient }) }
+  }
+
+  pot.push(Gift { cook: 4, ingredient: :water })
+  expect shares(pot).sum() == 120 * worth(pot)
+  expect share(pot, 3) == share(pot, 0)
+  expect share(pot, 4) == 0
+}

@@ -21,6 +21,12 @@ pub fn has(group: Group, seat: Seat) -> Bool { ((group >> seat) & 1) == 1 }
 
 pub fn joined(group: Group, seat: Seat) -> Group { group | (1 << seat) }
 
+// The other claims are written in terms of `has` and `joined`, so this says what those mean.
+pub proof fn groups_are_sets(group: Group, seat: Seat, other: Seat) {
+  claim has(everybody, seat) and not has(nobody, seat)
+  claim has(joined(group, seat), other) == (has(group, other) or other == seat)
+}
+
 fn size(group: Group) -> Int {
   (group & 1) + ((group >> 1) & 1) + ((group >> 2) & 1) + ((group >> 3) & 1) + (group >> 4)
 }

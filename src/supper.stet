@@ -103,6 +103,13 @@ pub fn Supper.promise(edit self, offer: Offer) {
   require @table.next_cook() is not none
   claim @pantries == old @pantries and @table.pot == (old @table).pot
 
+  spec speaker = (old @table).next_cook() else 0
+  claim succeeds == (promises.refusal(old @table, speaker, offer) is none)
+  claim if succeeds {
+    @table.promises
+      == (old @table).promises + [Promise { cook: speaker, offer, made_at: @table.pot.size }]
+  }
+
   cook = @table.next_cook() else panic("the soup is ready")
   if promises.refusal(@table, cook, offer) is some(reason) { fail reason }
   @table.promises.push(Promise { cook, offer, made_at: @table.pot.size })
