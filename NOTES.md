@@ -15,3 +15,18 @@
 5. The order in which things went into the pot never alters the division.
 6. Nobody sees my pantry, I see nobody else's, and nobody adds a card that they don't hold.
 7. The explanation at supper adds up to the shares that were really served.
+
+## Other rules
+- Each supper is a fresh deal from the whole deck. The player gets six cards and each villager five,
+  since only the player's gifts are envied.
+- The player goes first at the first supper, and the first turn then moves one seat each supper.
+- Each supper's shares and the final tally are shown as exact fractions. Previews and running scores
+  are rounded to a tenth for show, and the rounding never affects a score.
+- Cooks whose exact totals are equal share a place, and may share the win.
+- A promise is made before adding a card, and doesn't use up the turn. Its two cards must be in one
+  combination, and the one it asks for can't be in the pot yet. A cook has one open promise at a
+  time, and can't make one on their last turn.
+- A promise is kept by adding its card at any later point, and broken by adding something else once
+  the card that it asked for is in. If its cook has no turn left by then, it lapses without blame.
+- The villagers ignore the promises of a cook who broke one at this supper or the one before.
+- A line that's refused doesn't cost the turn. The end of the input leaves the game, with exit code 0.
