@@ -20,11 +20,15 @@ pub fn last_turn(table: Table) -> Text {
   }
 
   change = pot.share(table.pot, player) - pot.share(before.pot, player)
-  if change != 0 {
-    story.add(" Your share: {with_plus(rounded(change), change)}.")
-  }
+  effect = if change == 0 { "" } else { "Your share: {with_plus(rounded(change), change)}." }
+  quotes = speech(before, gift, blends, change).map(line => "    \"{line}\"\n")
+  with_effect(story, effect) + quotes.join("")
+}
 
-  paragraph(story) + speech(before, gift, blends, change).map(line => "    \"{line}\"\n").join("")
+// If the effect doesn't fit, it moves to the next line whole, so its number isn't left alone there.
+fn with_effect(story: Str, effect: Str) -> Text {
+  together = paragraph("{story} {effect}")
+  if together.contains(effect) { together } else { paragraph(story) + paragraph(effect) }
 }
 
 fn new_blends(before: [Gift], after: [Gift]) -> List<Blend> {

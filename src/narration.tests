@@ -37,3 +37,9 @@ test "a promise is told when it's made, and when it's kept or broken" {
     == "Otto adds basil, as promised. That makes summer broth (+8).\n"
   expect told(taken_up + [:onion], made) == "Otto adds onion, and not the promised basil.\n"
 }
+
+test "a long turn doesn't split the change in share across lines" {
+  made = [Promise { cook: 2, offer: Offer { gives: :basil, wants: :tomato }, made_at: 2 }]
+  expect told([:water, :water, :leek, :water, :water, :tomato, :water, :basil], made)
+    == "Otto adds basil, as promised. That makes summer broth (+8).\nYour share: +4.0.\n"
+}
