@@ -24,9 +24,19 @@ pub spec fn given(pot: [Gift], group: Group, kind: Int) -> Int {
 }
 
 // What the soup would be worth if only this group had come.
-pub fn group_worth(pot: [Gift], group: Group) -> Int { recipes.worth(helpings(pot, group)) }
+pub fn group_worth(pot: [Gift], group: Group) -> Int {
+  claim never panics
+  claim terminates
 
-pub fn worth(pot: [Gift]) -> Int { group_worth(pot, everybody) }
+  recipes.worth(helpings(pot, group))
+}
+
+pub fn worth(pot: [Gift]) -> Int {
+  claim never panics
+  claim terminates
+
+  group_worth(pot, everybody)
+}
 
 pub fn worths(pot: [Gift]) -> Worths {
   claim every group in 0..32 { result[group] == group_worth(pot, group) }
@@ -37,7 +47,16 @@ pub fn worths(pot: [Gift]) -> Worths {
 }
 
 // Returns a cook's share, in 120ths of a spoonful.
-pub fn share(pot: [Gift], cook: Seat) -> Int { shapley.share(worths(pot), cook) }
+pub fn share(pot: [Gift], cook: Seat) -> Int {
+  // A lemma only covers the calls that return, so these make the ones below cover every pot.
+  claim never panics
+  claim terminates
+
+  // It's the cook's gain, added up over all the orders.
+  claim result == shapley.total_over_orders(worths(pot), cook, nobody, 5)
+
+  shapley.share(worths(pot), cook)
+}
 
 // The part of a cook's share that comes from one flavor. A soup's worth is a sum over the flavors,
 // and an average of sums is a sum of averages, so these parts add up to the share.
@@ -97,4 +116,34 @@ pub proof fn order_never_matters(pot: [Gift], stirred: [Gift], cook: Seat) {
   claim share(pot, cook) == share(stirred, cook)
 
   prove every group in 0..32 { helpings(pot, group) == helpings(stirred, group) }
+}
+
+// Three of those lemmas have a `require`, and would say nothing if no pot met it. Trial runs can't
+// show that one does, since a share takes more steps than they're allowed. So each of the three is
+// used here to prove a plain case, which includes proving its `require`.
+pub proof fn two_of_a_kind_share_alike(a: Seat, b: Seat, ingredient: Ingredient) {
+  spec pair = [Gift { cook: a, ingredient }, Gift { cook: b, ingredient }]
+  claim share(pair, a) == share(pair, b)
+
+  identical_gifts_earn_identical_shares(pair, a, b)
+}
+
+pub proof fn water_earns_nothing(pot: [Gift], cook: Seat) {
+  require every gift in pot { gift.cook != cook or gift.ingredient == :water }
+
+  claim share(pot, cook) == 0
+
+  prove every group in 0..32 {
+    group_worth(pot, joined(group, cook)) == group_worth(pot, group)
+  } by {
+    water_changes_no_group(pot, group, cook)
+  }
+
+  changing_nothing_earns_nothing(pot, cook)
+}
+
+pub proof fn backward_is_the_same(pot: [Gift], cook: Seat) {
+  claim share(pot, cook) == share(pot.reversed(), cook)
+
+  order_never_matters(pot, pot.reversed(), cook)
 }

@@ -75,7 +75,7 @@ test "credits add up to each cook's share, and to each flavor's worth" (pot: Lis
   }
 }
 
-// The lemmas only cover calls that return, so this runs them on real pots.
+// The lemmas' trial runs are cut short, so this runs them on real pots.
 test "shares add up, a mimic gets the same, and water gets nothing" (others: List<Gift>) {
   var pot = others.filter(gift => gift.cook < 3)
   for gift in others {

@@ -61,3 +61,13 @@ pub fn Flavor.worth(self, helpings: Helpings) -> Int {
 }
 
 pub fn worth(helpings: Helpings) -> Int { flavors.sum(flavor => flavor.worth(helpings)) }
+
+pub proof fn water_is_worthless(a: Helpings, b: Helpings) {
+  require every kind in 0..14 { kind == Int(Ingredient.water) or a[kind] == b[kind] }
+
+  claim worth(a) == worth(b)
+
+  prove every flavor: Flavor { flavor.worth(a) == flavor.worth(b) }
+
+  sum_same(flavors, flavor => flavor.worth(a), flavor => flavor.worth(b))
+}
