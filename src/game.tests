@@ -1,3 +1,5 @@
+import ./reading { cook_names, in_120ths, rows_below }
+
 fn begun(seed: Int, supper_count: SupperCount) -> Game {
   var game = Game.new(seed, supper_count)
   _ = game.begin()
@@ -101,4 +103,126 @@ test "no lines crash a game, cheat the scores or overflow the terminal" (
     if game.is_served() { soups[game.supper_number] = pot.worth(game.supper.table.pot) }
     expect game.scores.sum() == 120 * soups.values().sum()
   }
+}
+
+// Each pick is one of the player's turns, and wraps round to a card that they hold.
+type Picks = [Pick; 3]
+
+fn Game.play(edit self, pick: Pick) -> Text {
+  @respond("{1 + (pick - 1) % @supper.view(player).choices().size}")
+}
+
+// A game at the start of its second supper, where the villagers have played first.
+fn at_second_supper(seed: Int) -> Game {
+  var game = begun(seed, 2)
+  game.finish_supper("1")
+  _ = game.respond("")
+  game
+}
+
+// The cards that a screen lists in the player's pantry, with "leek x2" as two.
+fn pantry_on(screen: Str) -> List<Text> {
+  rows_below(screen, "Your pantry")[1..].flat_map(row => {
+    (card, count) = row[1].cut_text(" x")
+    List.filled((count else "1").to_int() else panic("not a count"), "{card}")
+  })
+}
+
+test "every screen shows the player's own pantry, and look repeats it" (seed: Int, picks: Picks) {
+  var game = Game.new(seed, 2)
+  var screen = game.begin()
+  for _ in 0..2 {
+    for pick in picks {
+      held = game.supper.view(0).pantry.map(card => "{card.name}")
+      expect pantry_on(screen) == held + ["water"]
+      expect screen.ends_with(game.respond("look"))
+      screen = game.play(pick)
+    }
+
+    expect screen.ends_with(game.respond("look"))
+    screen = game.respond("")
+  }
+}
+
+test "a number adds the card that's printed beside it, as its name does" (seed: Int, picks: Picks) {
+  var game = at_second_supper(seed)
+  for pick in picks {
+    at = game.supper.table.pot.size
+    for row in rows_below(game.respond("look"), "Your pantry")[1..] {
+      (card, _) = row[1].cut(' ')
+      var by_number = copy game, by_name = copy game
+      reply = by_number.respond(row[0])
+      expect reply.starts_with("\nYou add {card}") and reply == by_name.respond(card)
+      gift = by_number.supper.table.pot[at]
+      expect gift.cook == 0 and gift.ingredient.name == card
+    }
+
+    _ = game.play(pick)
+  }
+}
+
+test "each cook is served their own share, and the tally adds up their bowls" (
+  seed: Int,
+  picks: Picks,
+) {
+  var game = begun(seed, 3), totals = [0; 5], screen = ""
+  while not game.is_over {
+    for pick in picks { screen = game.play(pick) }
+    bowls = rows_below(screen, "The bowls")[1..]
+    expect bowls.map(row => row[0]) == cook_names
+    for cook, row in bowls {
+      expect in_120ths(row[2]) == pot.share(game.supper.table.pot, cook)
+      totals[cook] += in_120ths(row[2])
+      score = row[1].to_float() else panic("not a score")
+      expect (120.0 * score - F64(totals[cook])).abs() < 6.001  // That's half of a tenth.
+    }
+
+    screen = game.respond("")
+  }
+
+  tally = rows_below(screen, "Spoonfuls in all")
+  for cook, name in cook_names {
+    expect tally.filter(row => row[1] == name).map(row => in_120ths(row[2])) == [totals[cook]]
+  }
+}
+
+test "why explains the share of the cook who's named" (seed: Int, picks: Picks) {
+  var game = at_second_supper(seed)
+  for pick in picks {
+    _ = game.play(pick)
+    for cook, name in cook_names {
+      reply = game.respond("why {name}")
+      expect reply.contains(if cook == 0 { "what your" } else { "what {name}'s" })
+      average = rows_below(reply, "in each place:")[5]
+      expect average[0] == "THE AVERAGE"
+      expect in_120ths(average[1]) == pot.share(game.supper.table.pot, cook)
+    }
+  }
+}
+
+test "in real games the villagers hint, keep their word, bluff and copy" {
+  var story = "", hinters = Set<Int>()
+  for seed in 0..20 {
+    var game = Game.new(seed, 1)
+    var told = game.begin()
+    while not game.is_served() { told.add(game.respond("1")) }
+
+    // Every promise is spoken once, in the order that they were made.
+    made = game.supper.table.promises
+    expect told.lines().filter(line => line.contains("If anyone has")).map(line => "{line.trim()}")
+      == made.map(promise => {
+        Offer { gives, wants } = promise.offer
+        "\"If anyone has {wants.name}, I could find {gives.name} to go with it.\""
+      })
+
+    for promise in made { hinters.add(promise.cook) }
+    story.add(told)
+  }
+
+  expect hinters.keys().map(cook => cook_names[cook]).sorted() == ["Fenna", "Otto"]
+  for (cook, deed) in [("Otto", "as promised"), ("Fenna", "and not the promised")] {
+    expect story.lines().any(line => line.starts_with("{cook} adds") and line.contains(deed))
+  }
+
+  expect story.contains("What a clever idea.")
 }

@@ -1,0 +1,38 @@
+// Helpers that read the screen as a player would. They share no code with what prints it.
+
+// The cooks in the order of their seats.
+pub const cook_names: List<Text> = ["You", "Magda", "Otto", "Fenna", "Bram"]
+
+// The rows of the table below a heading. Two spaces or more part one cell from the next.
+pub fn rows_below(screen: Str, heading: Str) -> List<List<Text>> {
+  lines = screen.lines()
+  at = lines.find_where(line => line.contains(heading)) else panic("no heading: {heading}")
+  var rows = List<List<Text>>()
+  for line in lines[at + 1..] {
+    if not line.starts_with("  ") { break }
+    rows.push(
+      line.split_text("  ").filter(cell => not cell.is_blank()).map(cell => "{cell.trim()}")
+    )
+  }
+
+  rows
+}
+
+// Reads an amount such as "-9 1/3" as 120ths. A dot stands for nothing.
+pub fn in_120ths(amount: Str) -> Int {
+  if amount == "." { return 0 }
+  if amount.strip_prefix("-") is some(debt) { return -in_120ths(debt) }
+  amount.words().list().sum(term => {
+    (above, below) = term.cut('/')
+    120 * number(above) / number(below else "1")
+  })
+}
+
+fn number(digits: Str) -> Int { digits.to_int() else panic("not a number: {digits}") }
+
+test in_120ths {
+  "0"      => 0
+  "."      => 0
+  "2/3"    => 80
+  "-9 1/3" => -1120
+}
