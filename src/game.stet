@@ -47,8 +47,8 @@ pub fn Game.new(seed: Int, supper_count: SupperCount) -> Game {
   Game { rng, supper_count, supper: first_supper }
 }
 
-// Call this once, before `respond`.
-pub fn Game.begin(edit self) -> Text { "{welcome}{@begin_supper()}{@prompt()}" }
+// What to print before the first line is read.
+pub fn Game.begin(self) -> Text { "{welcome}{@supper_opening()}{@prompt()}" }
 
 pub fn Game.respond(edit self, line: Str) -> Text {
   require not @is_over
@@ -95,9 +95,14 @@ const already_served: Text = "This soup has been served.\n"
 
 fn Game.add(edit self, card: Ingredient) -> Text {
   if @is_served() { return already_served }
+  turn = @supper.table.pot.size
   @supper.add(card) catch _ { return "You have no {card.name}.\n" }
-  story = narration.last_turn(@supper.table)
-  "\n{story}{@play_on()}"
+  play_villagers(edit @supper)
+  if @is_served() {
+    for cook in 0..5 { @scores[cook] += pot.share(@supper.table.pot, cook) }
+  }
+
+  "\n{@news_since(turn)}"
 }
 
 fn Game.offer(edit self, offer: Offer) -> Text {
@@ -108,31 +113,35 @@ fn Game.offer(edit self, offer: Offer) -> Text {
   "You promise {offer.gives.name} if anyone adds {offer.wants.name}. {reaction}\n"
 }
 
-fn Game.begin_supper(edit self) -> Text {
-  "\n===== Supper {@supper_number} of {@supper_count} =====\n{@play_on()}"
+fn Game.supper_opening(self) -> Text {
+  "\n===== Supper {@supper_number} of {@supper_count} =====\n{@news_since(0)}"
+}
+
+// Tells of the turns from this one on, and shows where they've left the supper.
+fn Game.news_since(self, turn: Size) -> Text {
+  story = narration.turns_since(@supper.table, turn)
+  if @is_served() {
+    return "{story}\n----- Supper is served -----\n{@serving_page()}"
+  }
+
+  "{story}\n{turn_screen.page(@supper.view(player))}"
 }
 
 // Lets the villagers play until it's the player's turn, or the soup is ready.
-fn Game.play_on(edit self) -> Text {
-  var story = ""
-  while @supper.table.next_cook() is some(cook) {
-    if cook == player { return "{story}\n{turn_screen.page(@supper.view(player))}" }
-    @play_villager(cook)
-    story.add(narration.last_turn(@supper.table))
+fn play_villagers(edit supper: Supper) {
+  while supper.table.next_cook() is some(cook) and cook != player {
+    play_villager(edit supper, cook)
   }
-
-  for cook in 0..5 { @scores[cook] += pot.share(@supper.table.pot, cook) }
-  "{story}\n----- Supper is served -----\n{@serving_page()}"
 }
 
-fn Game.play_villager(edit self, cook: Seat) {
-  view = @supper.view(cook)
+fn play_villager(edit supper: Supper, cook: Seat) {
+  view = supper.view(cook)
   card = villagers.choose_card(view)
   if villagers.choose_offer(view, card) is some(offer) {
-    @supper.promise(offer) catch _ { panic("villagers only make offers that are allowed") }
+    supper.promise(offer) catch _ { panic("villagers only make offers that are allowed") }
   }
 
-  @supper.add(card) catch _ { panic("villagers only choose cards that they hold") }
+  supper.add(card) catch _ { panic("villagers only choose cards that they hold") }
 }
 
 fn Game.serving_page(self) -> Text {
@@ -149,5 +158,6 @@ fn Game.next_supper(edit self) -> Text {
   // Playing last is an advantage, so the first turn moves round the table.
   @supper = Supper.deal(edit @rng, @supper_number % 5, promises.liars(@supper.table))
   @supper_number += 1
-  @begin_supper()
+  play_villagers(edit @supper)
+  @supper_opening()
 }

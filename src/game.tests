@@ -1,17 +1,11 @@
 import ./reading { cook_names, in_120ths, rows_below }
 
-fn begun(seed: Int, supper_count: SupperCount) -> Game {
-  var game = Game.new(seed, supper_count)
-  _ = game.begin()
-  game
-}
-
 fn Game.finish_supper(edit self, line: Str) {
   while not @is_served() { _ = @respond(line) }
 }
 
 test "the scores add up to all the soups, and each cook leads one supper in five" (seed: Int) {
-  var game = begun(seed, 5), soup = 0, leaders = List<Int>()
+  var game = Game.new(seed, 5), soup = 0, leaders = List<Int>()
   while not game.is_over {
     game.finish_supper("1")
     soup += pot.worth(game.supper.table.pot)
@@ -25,13 +19,13 @@ test "the scores add up to all the soups, and each cook leads one supper in five
 }
 
 test "a player who only adds water gets nothing" (seed: Int) {
-  var game = begun(seed, 1)
+  var game = Game.new(seed, 1)
   game.finish_supper("pass")
   expect game.scores[player] == 0
 }
 
 test "a line that's refused doesn't cost the turn" {
-  var game = begun(1, 1)
+  var game = Game.new(1, 1)
   before = game.supper.view(player)
   missing = Ingredient.all.first_where(card => not before.choices().has(card)) else panic("6 cards")
   expect game.respond(missing.name).starts_with("You have no {missing.name}.\n")
@@ -42,7 +36,7 @@ test "a line that's refused doesn't cost the turn" {
 }
 
 test "nothing can be added to a soup that's been served" {
-  var game = begun(1, 1)
+  var game = Game.new(1, 1)
   game.finish_supper("1")
   expect game.respond(each("1", "water", "offer basil for tomato"))
     == "This soup has been served.\n{game.prompt()}"
@@ -50,7 +44,7 @@ test "nothing can be added to a soup that's been served" {
 }
 
 test "Otto never breaks a promise" (seed: Int, picks: List<Pick>) {
-  var game = begun(seed, 1)
+  var game = Game.new(seed, 1)
   for pick in picks { _ = game.respond("{pick}") }
   game.finish_supper("1")
   expect not promises.liars(game.supper.table).has(2)
@@ -60,8 +54,8 @@ type Pick = Int where 1 <= it <= 7
 
 test "the player can bluff, and is doubted at the next supper but not the one after" {
   var seed = 0
-  while not begun(seed, 3).supper.view(player).pantry.has(:carrot) { seed += 1 }
-  var game = begun(seed, 3)
+  while not Game.new(seed, 3).supper.view(player).pantry.has(:carrot) { seed += 1 }
+  var game = Game.new(seed, 3)
   expect game.respond("offer lemon for cream").starts_with("Those two don't combine.")
   expect game.respond("offer celery for carrot")
     .starts_with("You promise celery if anyone adds carrot. Ears prick up.\n")
@@ -86,7 +80,7 @@ test "no lines crash a game, cheat the scores or overflow the terminal" (
   seed: Int,
   lines: List<Line>,
 ) {
-  var game = begun(seed, 2), soups = Map<Int, Int>()
+  var game = Game.new(seed, 2), soups = Map<Int, Int>()
   for line in lines {
     if game.is_over { break }
     reply = game.respond(match line {
@@ -114,7 +108,7 @@ fn Game.play(edit self, pick: Pick) -> Text {
 
 // A game at the start of its second supper, where the villagers have played first.
 fn at_second_supper(seed: Int) -> Game {
-  var game = begun(seed, 2)
+  var game = Game.new(seed, 2)
   game.finish_supper("1")
   _ = game.respond("")
   game
@@ -165,7 +159,7 @@ test "each cook is served their own share, and the tally adds up their bowls" (
   seed: Int,
   picks: Picks,
 ) {
-  var game = begun(seed, 3), totals = [0; 5], screen = ""
+  var game = Game.new(seed, 3), totals = [0; 5], screen = ""
   while not game.is_over {
     for pick in picks { screen = game.play(pick) }
     bowls = rows_below(screen, "The bowls")[1..]

@@ -7,8 +7,21 @@ import ./supper { Table }
 import ./villagers { Villager, name, player, villager_at }
 import ./words { listed, paragraph, rounded, signed, with_plus }
 
+// Tells of each gift in the pot, from the one at `first` on.
+pub fn turns_since(table: Table, first: Size) -> Text {
+  var story = ""
+  for turn in first..table.pot.size { story.add(last_turn(table_after(table, turn))) }
+  story
+}
+
+// The table as it was just after this turn.
+fn table_after(table: Table, turn: Size) -> Table {
+  made = table.promises.filter(promise => promise.made_at <= turn)
+  Table { ..table, pot: table.pot[..=turn], promises: made }
+}
+
 // Tells of the latest gift in the pot.
-pub fn last_turn(table: Table) -> Text {
+fn last_turn(table: Table) -> Text {
   gift = table.pot.last() else panic("nothing has been added")
   before = Table { ..table, pot: table.pot[..table.pot.size - 1] }
   verb = if gift.cook == player { "add" } else { "adds" }

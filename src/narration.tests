@@ -43,3 +43,25 @@ test "a long turn doesn't split the change in share across lines" {
   expect told([:water, :water, :leek, :water, :water, :tomato, :water, :basil], made)
     == "Otto adds basil, as promised. That makes summer broth (+8).\nYour share: +4.0.\n"
 }
+
+test "earlier turns are told as they happened, without the promises that came later" {
+  turns: List<Ingredient> = [:onion, :water, :leek, :fish]
+  table = Table {
+    first_cook: 0,
+    pot: List.filled_by(4, at => Gift { cook: at, ingredient: turns[at] }),
+    promises: [
+      Promise { cook: 2, offer: Offer { gives: :basil, wants: :tomato }, made_at: 2 },
+      Promise { cook: 3, offer: Offer { gives: :bacon, wants: :beans }, made_at: 3 },
+    ],
+  }
+
+  expect turns_since(table, 1) == """
+    Magda adds water.
+    Otto adds leek.
+        "If anyone has tomato, I could find basil to go with it."
+    Fenna adds fish.
+        "If anyone has beans, I could find bacon to go with it."
+
+    """
+  expect turns_since(table, 4) == ""
+}
