@@ -4,12 +4,12 @@ import ./commands
 import ./cookbook
 import ./explanation
 import ./narration
-import ./pot
-import ./promises { Offer }
+import ./pot { Gift }
+import ./promises { Offer, Promise }
 import ./recipes { Ingredient }
 import ./serving { Scores }
 import ./shapley { Seat }
-import ./supper { Supper }
+import ./supper { Supper, Table, View }
 import ./turn_screen
 import ./villagers { player }
 
@@ -40,6 +40,12 @@ pub type Game {
   scores: Scores = [0; 5],
   pub readonly is_over: Bool = false,
 }
+  // The game only waits on the player's turn, so the player can never move for a villager.
+  claim is_waiting(@supper)
+
+spec fn is_waiting(supper: Supper) -> Bool {
+  supper.table.next_cook() is none or supper.table.next_cook() == player
+}
 
 pub fn Game.new(seed: Int, supper_count: SupperCount) -> Game {
   var rng = random.new(seed)
@@ -52,6 +58,37 @@ pub fn Game.begin(self) -> Text { "{welcome}{@supper_opening()}{@prompt()}" }
 
 pub fn Game.respond(edit self, line: Str) -> Text {
   require not @is_over
+
+  // On the player's turn, the card that they ask for goes in next. No other line costs the turn.
+  spec seen = (old @supper).view(player)
+  claim if not (old self).is_served() {
+    if card_asked_for(line, seen) is some(card) and seen.choices().has(card) {
+      is_start_of(seen.pot_with(card), @supper.table.pot)
+    } else {
+      @supper.table.pot == seen.table.pot and @supper.view(player).pantry == seen.pantry
+    }
+  }
+
+  // A card is only added because the player asked for it, or because the villager whose turn it is
+  // chose it from their own view.
+  claim before Supper.add(supper, card) {
+    supper.table.next_cook() is some(cook)
+      and if cook == player {
+        card_asked_for(line, supper.view(player)) == card
+      } else {
+        card == villagers.choose_card(before_speaking(supper.view(cook)))
+      }
+  }
+
+  // The same goes for a promise.
+  claim before Supper.promise(supper, offer) {
+    supper.table.next_cook() is some(cook)
+      and if cook == player {
+        commands.parse(line) == :offer(offer)
+      } else {
+        villagers.choose_offer(supper.view(cook), villagers.choose_card(supper.view(cook))) == offer
+      }
+  }
 
   command = commands.parse(line) else return "I don't know that one. Type help for the commands.\n"
   reply = match command {
@@ -70,6 +107,30 @@ pub fn Game.respond(edit self, line: Str) -> Text {
   }
 
   reply + @prompt()
+}
+
+// The card that a line names or gives the number of.
+spec fn card_asked_for(line: Str, view: View) -> Ingredient? {
+  match commands.parse(line) {
+    some(:add(card)) => card
+    some(:add_numbered(number)) => view.choices().get(number - 1)
+    else => none
+  }
+}
+
+spec fn is_start_of(earlier: [Gift], later: [Gift]) -> Bool {
+  earlier.size <= later.size and later[..earlier.size] == earlier
+}
+
+// A view as it was when this turn began, without any promise that's been made since.
+spec fn before_speaking(view: View) -> View {
+  earlier = view.table.promises.filter(promise => promise.made_at < view.table.pot.size)
+  View { ..view, table: Table { ..view.table, promises: earlier } }
+}
+
+// Whether nobody has made a promise on this turn yet.
+spec fn is_quiet(table: Table) -> Bool {
+  every promise in table.promises { promise.made_at < table.pot.size }
 }
 
 fn Game.is_served(self) -> Bool { @supper.table.next_cook() is none }
@@ -129,18 +190,40 @@ fn Game.news_since(self, turn: Size) -> Text {
 
 // Lets the villagers play until it's the player's turn, or the soup is ready.
 fn play_villagers(edit supper: Supper) {
+  proved require is_quiet(supper.table)
+  claim is_waiting(supper)
+  claim is_start_of((old supper).table.pot, supper.table.pot)
+
   while supper.table.next_cook() is some(cook) and cook != player {
+    invariant is_quiet(supper.table)
+    invariant is_start_of((old supper).table.pot, supper.table.pot)
+
     play_villager(edit supper, cook)
   }
 }
 
 fn play_villager(edit supper: Supper, cook: Seat) {
+  require supper.table.next_cook() == cook, cook != player
+  proved require is_quiet(supper.table)
+
+  // The villager plays the card and makes the offer that they chose, from their own view alone.
+  spec seen = (old supper).view(cook)
+  spec chosen = villagers.choose_card(seen)
+  claim supper.table.pot == seen.pot_with(chosen)
+  claim supper.table.promises
+    == seen.table.promises + match villagers.choose_offer(seen, chosen) {
+      some(offer) => [Promise { cook, offer, made_at: seen.table.pot.size }]
+      none => []
+    }
+
   view = supper.view(cook)
+  prove before_speaking(view) == view
   card = villagers.choose_card(view)
   if villagers.choose_offer(view, card) is some(offer) {
     supper.promise(offer) catch _ { panic("villagers only make offers that are allowed") }
   }
 
+  prove before_speaking(supper.view(cook)) == view
   supper.add(card) catch _ { panic("villagers only choose cards that they hold") }
 }
 

@@ -37,6 +37,8 @@ pub data View { cook: Seat, pantry: List<Ingredient>, table: Table }
 
 // What the cook can add: each kind of card that they hold, and then water.
 pub fn View.choices(self) -> List<Ingredient> {
+  claim every card: Ingredient { result.has(card) == (card == :water or @pantry.has(card)) }
+
   Ingredient.all.filter(ingredient => ingredient == :water or @pantry.has(ingredient))
 }
 
@@ -46,10 +48,13 @@ pub fn View.pot_with(self, ingredient: Ingredient) -> List<Gift> {
 }
 
 pub type Supper { pantries: [List<Ingredient>; 5], pub readonly table: Table }
+  claim every promise in @table.promises { promise.made_at <= @table.pot.size }
 
 pub type NotInPantry { pub ingredient: Ingredient }
 
 pub fn Supper.deal(edit rng: random.Rng, first_cook: Seat, earlier_liars: [Seat] = []) -> Supper {
+  claim result.table == Table { first_cook, earlier_liars }
+
   var deck = Ingredient.all.flat_map(ingredient => List.filled(ingredient.cards, ingredient))
   rng.shuffle(edit deck)
   var pantries: [List<Ingredient>; 5] = [[], [], [], [], []]
@@ -62,7 +67,7 @@ pub fn Supper.deal(edit rng: random.Rng, first_cook: Seat, earlier_liars: [Seat]
 }
 
 pub fn Supper.view(self, cook: Seat) -> View {
-  claim result.pantry == @pantries[cook]
+  claim result.cook == cook and result.pantry == @pantries[cook] and result.table == @table
 
   View { cook, pantry: @pantries[cook], table: @table }
 }
@@ -81,6 +86,8 @@ pub fn Supper.add(edit self, ingredient: Ingredient) {
   claim succeeds == (ingredient == :water or (old @pantries)[cook].has(ingredient))
   claim if fails { self == old self }
   claim if succeeds { @table.pot == (old @table).pot + [Gift { cook, ingredient }] }
+  claim @table == Table { ..old @table, pot: @table.pot }
+  claim every seat in 0..5 { seat == cook or @pantries[seat] == (old @pantries)[seat] }
 
   // No card appears, vanishes or changes hands.
   claim every seat in 0..5 {
@@ -101,7 +108,8 @@ pub fn Supper.add(edit self, ingredient: Ingredient) {
 // The cook whose turn it is makes a promise. They needn't hold the card.
 pub fn Supper.promise(edit self, offer: Offer) {
   require @table.next_cook() is not none
-  claim @pantries == old @pantries and @table.pot == (old @table).pot
+  claim @pantries == old @pantries and @table == Table { ..old @table, promises: @table.promises }
+  claim if fails { self == old self }
 
   spec speaker = (old @table).next_cook() else 0
   claim succeeds == (promises.refusal(old @table, speaker, offer) is none)
