@@ -48,6 +48,8 @@ spec fn is_waiting(supper: Supper) -> Bool {
 }
 
 pub fn Game.new(seed: Int, supper_count: SupperCount) -> Game {
+  claim result.scores == [0; 5] and result.supper.table.pot.is_empty()
+
   var rng = random.new(seed)
   first_supper = Supper.deal(edit rng, player)
   Game { rng, supper_count, supper: first_supper }
@@ -67,6 +69,25 @@ pub fn Game.respond(edit self, line: Str) -> Text {
     } else {
       @supper.table.pot == seen.table.pot and @supper.view(player).pantry == seen.pantry
     }
+  }
+
+  // Each cook's score gains their own share when a soup is served, and never changes otherwise.
+  spec was_served = (old self).is_served()
+  claim every cook in 0..5 {
+    @scores[cook] - (old @scores)[cook]
+      == if @is_served() and not was_served { pot.share(@supper.table.pot, cook) } else { 0 }
+  }
+
+  // A soup that's been served stays as it is, until the next supper begins.
+  claim if @supper_number == old @supper_number {
+    not was_served or @supper == old @supper
+  } else {
+    was_served and not @is_served() and @supper_number == old @supper_number + 1
+  }
+
+  // `why` explains the share of the cook who's named, in this pot.
+  claim if commands.parse(line) is some(:why(cook)) {
+    result == explanation.why(@supper.table.pot, cook) + @prompt()
   }
 
   // A card is only added because the player asked for it, or because the villager whose turn it is
@@ -193,9 +214,14 @@ fn play_villagers(edit supper: Supper) {
   proved require is_quiet(supper.table)
   claim is_waiting(supper)
   claim is_start_of((old supper).table.pot, supper.table.pot)
+  claim if (old supper).table.pot.is_empty() { supper.table.next_cook() == player }
 
   while supper.table.next_cook() is some(cook) and cook != player {
     invariant is_quiet(supper.table)
+    invariant if (old supper).table.pot.is_empty() {
+      supper.table.pot.size <= (5 - supper.table.first_cook) % 5
+    }
+
     invariant is_start_of((old supper).table.pot, supper.table.pot)
 
     play_villager(edit supper, cook)
