@@ -1,4 +1,6 @@
 // A whole game. It takes the player's lines and returns what to print, and uses no ports.
+part secrecy
+
 import random
 import ./commands
 import ./cookbook

@@ -220,3 +220,31 @@ test "in real games the villagers hint, keep their word, bluff and copy" {
 
   expect story.contains("What a clever idea.")
 }
+
+test "a real supper replays from each cook's own pantry, and nothing else" (
+  seed: Int,
+  picks: Picks,
+) {
+  var game = Game.new(seed, 1)
+  var pantries = List.filled_by(5, cook => game.supper.view(cook).pantry)
+  for pick in picks { _ = game.play(pick) }
+
+  var table = Table { first_cook: 0 }
+  for gift in game.supper.table.pot {
+    if gift.cook != player {
+      view = View { cook: gift.cook, pantry: pantries[gift.cook], table }
+      expect gift.ingredient == villagers.choose_card(view)
+      if villagers.choose_offer(view, gift.ingredient) is some(offer) {
+        table.promises.push(Promise { cook: gift.cook, offer, made_at: table.pot.size })
+      }
+    }
+
+    held = pantries[gift.cook].find(gift.ingredient)
+    expect held is not none or gift.ingredient == :water
+    if held is some(at) { _ = pantries[gift.cook].remove(at) }
+    table.pot.push(gift)
+  }
+
+  expect table == game.supper.table
+  expect pantries == List.filled_by(5, cook => game.supper.view(cook).pantry)
+}

@@ -1,0 +1,37 @@
+// Proves that nothing the game prints shows the player another cook's pantry.
+part of game
+
+// Whether two games differ only in what the player can't see: the other pantries, and the state of
+// the shuffling, which would give those away.
+spec fn look_alike(a: Game, b: Game) -> Bool {
+  a.supper.view(player) == b.supper.view(player)
+    and a.scores == b.scores
+    and (a.supper_number, a.supper_count, a.is_over) == (b.supper_number, b.supper_count, b.is_over)
+}
+
+pub proof fn opening_hides_other_pantries(a: Game, b: Game) {
+  require look_alike(a, b)
+
+  claim a.begin() == b.begin()
+}
+
+// A reply tells the player nothing but what they could see before it or can see after it, whatever
+// the line. This is only here to be proved, since a lemma can't call a method that edits.
+pub fn replies_hide_other_pantries(edit a: Game, edit b: Game, line: Str) -> ProofOnly<Bool> {
+  require not a.is_over, not b.is_over
+  claim result
+
+  // The prover has to follow both games through each method that makes a reply while it edits.
+  proof {
+    unfold Game.respond
+    unfold Game.add
+    unfold Game.add_numbered
+    unfold Game.next_supper
+    unfold Game.offer
+  }
+
+  spec were_alike = look_alike(a, b)
+  reply_a = a.respond(line)
+  reply_b = b.respond(line)
+  proof_only(not were_alike or not look_alike(a, b) or reply_a == reply_b)
+}
