@@ -1,3 +1,5 @@
+import ./reading { cook_names, in_120ths, rows_below }
+
 fn gifts_of(pairs: [(Seat, Ingredient)]) -> List<Gift> {
   pairs.map(((cook, ingredient)) => Gift { cook, ingredient })
 }
@@ -44,4 +46,46 @@ test "why shows that an onion matters less once there's another" {
 
     """
   expect why(gifts, 2).ends_with("It's +3, whoever came before.\n")
+}
+
+type FullPot = [Gift; 15]
+
+test "the printed table adds up, across to each flavor and down to each share" (gifts: FullPot) {
+  rows = rows_below(page(gifts), "Who gets the credit")
+  expect rows[0][1..] == cook_names
+
+  amounts = rows[1..].map(row => row[1..].map(cell => in_120ths(cell)))
+  for row in amounts { expect row[0] == row[1..].sum() }
+
+  totals = amounts[amounts.size - 1]
+  for column, total in totals {
+    expect amounts[..amounts.size - 1].sum(row => row[column]) == total
+  }
+
+  expect totals[1..] == List.filled_by(5, cook => pot.share(gifts, cook))
+}
+
+test "why prints what the cook adds in each place, and the average" (gifts: FullPot, cook: Seat) {
+  // What the cook adds to each set of the others, by how many of them there are.
+  var gains = List.filled(5, List<Int>())
+  for bits in 0..32 {
+    earlier = List.filled_by(5, seat => seat).filter(seat => ((bits >> seat) & 1) == 1)
+    if earlier.has(cook) { continue }
+    before = gifts.filter(gift => earlier.has(gift.cook))
+    after = before + gifts.filter(gift => gift.cook == cook)
+    gains[earlier.size].push(pot.worth(after) - pot.worth(before))
+  }
+
+  screen = why(gifts, cook)
+  amounts = rows_below(screen, "in each place:").map(row => in_120ths(row[1]))
+  expect amounts[..5] == gains.map(place => 120 * place.sum() / place.size)
+  expect amounts[..5].sum() == 5 * amounts[5] and amounts[5] == pot.share(gifts, cook)
+
+  sorted = gains.flat_map(place => place).sorted()
+  (most, least) = (signed(sorted[15]), signed(sorted[0]))
+  expect if most == least {
+    screen.contains("It's {most},")
+  } else {
+    screen.contains("At best it's {most},") and screen.contains("At worst it's {least},")
+  }
 }

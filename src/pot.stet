@@ -1,7 +1,7 @@
 // Divides a pot among its cooks. A pot is the list of gifts that have gone into it.
 part proofs/pot
 
-import ./recipes { Flavor, Helpings, Ingredient }
+import ./recipes { Flavor, Helpings, Ingredient, flavors }
 import ./shapley { Group, Seat, Worths, everybody, has, joined, nobody, order_count }
 
 pub data Gift { cook: Seat, ingredient: Ingredient }
@@ -61,12 +61,54 @@ pub fn share(pot: [Gift], cook: Seat) -> Int {
 // The part of a cook's share that comes from one flavor. A soup's worth is a sum over the flavors,
 // and an average of sums is a sum of averages, so these parts add up to the share.
 pub fn credit(pot: [Gift], cook: Seat, flavor: Flavor) -> Int {
-  var flavor_worths: Worths = [0; 32]
-  for group in 0..32 {
-    flavor_worths[group] = i32(flavor.worth(helpings(pot, group)))
-  }
+  claim never panics
+  claim terminates
 
-  shapley.share(flavor_worths, cook)
+  shapley.share(flavor_worths(pot, flavor), cook)
+}
+
+// What one flavor would be worth in each group's soup.
+fn flavor_worths(pot: [Gift], flavor: Flavor) -> Worths {
+  claim every group in 0..32 { result[group] == flavor.worth(helpings(pot, group)) }
+
+  var all: Worths = [0; 32]
+  for group in 0..32 { all[group] = i32(flavor.worth(helpings(pot, group))) }
+  all
+}
+
+pub proof fn credits_add_up_to_the_share(pot: [Gift], cook: Seat) {
+  claim flavors.sum(flavor => credit(pot, cook, flavor)) == share(pot, cook)
+
+  shapley.shares_of_parts_add_up(
+    flavors.map(flavor => flavor_worths(pot, flavor)),
+    worths(pot),
+    cook,
+  )
+}
+
+pub proof fn credits_add_up_to_the_flavor(pot: [Gift], flavor: Flavor) {
+  claim credit(pot, 0, flavor)
+      + credit(pot, 1, flavor)
+      + credit(pot, 2, flavor)
+      + credit(pot, 3, flavor)
+      + credit(pot, 4, flavor)
+    == order_count * flavor.worth(helpings(pot, everybody))
+
+  shapley.shares_add_up(flavor_worths(pot, flavor))
+  prove helpings(pot, nobody) == [0; 14]
+}
+
+// So the explanation can leave such a flavor out.
+pub proof fn missing_flavors_earn_nothing(pot: [Gift], cook: Seat, flavor: Flavor) {
+  claim if flavor.worth(helpings(pot, everybody)) == 0 { credit(pot, cook, flavor) == 0 }
+
+  if flavor.worth(helpings(pot, everybody)) == 0 {
+    prove every group in 0..32 { flavor.worth(helpings(pot, group)) == 0 } by {
+      prove every kind in 0..14 { given(pot, group, kind) <= given(pot, everybody, kind) }
+    }
+
+    shapley.no_difference_earns_nothing(flavor_worths(pot, flavor), cook)
+  }
 }
 
 pub proof fn shares_add_up_to_the_soup(pot: [Gift]) {

@@ -63,8 +63,12 @@ pub fn share(worths: Worths, seat: Seat) -> Int {
 
 // A cook's average gain, in 120ths, over the 24 orders in which `earlier` cooks join before them.
 pub fn average_gain_after(worths: Worths, seat: Seat, earlier: Int) -> Int {
+  claim result == 5 * total_after(worths, seat, earlier, 32)
+
   var total = 0
   for group in 0..32 {
+    invariant total == total_after(worths, seat, earlier, group)
+
     if size(group) == earlier { total += orders_after(earlier) * gain(worths, group, seat) }
   }
 
@@ -124,4 +128,26 @@ pub proof fn harmless_cooks_owe_nothing(worths: Worths, seat: Seat) {
   require every group in 0..32 { worths[joined(group, seat)] >= worths[group] }
 
   claim share(worths, seat) >= 0
+}
+
+// If a game is the sum of several others, a cook's share of it is the sum of their shares of those.
+pub proof fn shares_of_parts_add_up(parts: [Worths], whole: Worths, seat: Seat) {
+  require every group in 0..32 { whole[group] == parts.sum(worths => worths[group]) }
+
+  claim share(whole, seat) == parts.sum(worths => share(worths, seat))
+
+  totals_of_parts_add_up(parts, whole, seat, 32)
+  sum_same(parts, worths => share(worths, seat), worths => total_over_groups(worths, seat, 32))
+}
+
+// A share is the average over the five places in the line.
+pub proof fn places_average_to_the_share(worths: Worths, seat: Seat) {
+  claim average_gain_after(worths, seat, 0)
+      + average_gain_after(worths, seat, 1)
+      + average_gain_after(worths, seat, 2)
+      + average_gain_after(worths, seat, 3)
+      + average_gain_after(worths, seat, 4)
+    == 5 * share(worths, seat)
+
+  places_cover_groups(worths, seat, 32)
 }
