@@ -218,6 +218,10 @@ fn play_villagers(edit supper: Supper) {
   claim is_start_of((old supper).table.pot, supper.table.pot)
   claim if (old supper).table.pot.is_empty() { supper.table.next_cook() == player }
 
+  // A villager always has a move, and the rules always allow it.
+  claim never panics
+  claim terminates
+
   while supper.table.next_cook() is some(cook) and cook != player {
     invariant is_quiet(supper.table)
     invariant if (old supper).table.pot.is_empty() {
@@ -248,6 +252,7 @@ fn play_villager(edit supper: Supper, cook: Seat) {
   prove before_speaking(view) == view
   card = villagers.choose_card(view)
   if villagers.choose_offer(view, card) is some(offer) {
+    prove promises.refusal(supper.table, cook, offer) is none
     supper.promise(offer) catch _ { panic("villagers only make offers that are allowed") }
   }
 

@@ -1,4 +1,5 @@
 // Hints at partnerships. A promise is only talk: it may be a bluff, and it never changes a share.
+import ./pot { Gift }
 import ./recipes { Blend, Ingredient }
 import ./shapley { Seat }
 import ./supper { Table }
@@ -13,8 +14,26 @@ pub data Promise { cook: Seat, offer: Offer, made_at: Size }
 pub type Standing = waiting | due | kept | broken | lapsed
 
 pub fn Promise.standing(self, table: Table) -> Standing {
+  require @made_at <= table.pot.size
+
+  // Nobody is called a liar unless the card that they asked for went in, and they then added
+  // something other than what they'd promised.
+  spec since = table.pot[@made_at..]
+  claim if result == :broken {
+    any at, gift in since {
+      gift.cook == @cook
+        and gift.ingredient != @offer.gives
+        and since[..at].any(earlier => earlier.ingredient == @offer.wants)
+    }
+  }
+
+  // A promise only counts as kept if its cook has since added the card.
+  claim if result == :kept { since.has(Gift { cook: @cook, ingredient: @offer.gives }) }
+
   var is_due = false
-  for gift in table.pot[@made_at..] {
+  for at, gift in table.pot[@made_at..] {
+    invariant is_due == since[..at].any(earlier => earlier.ingredient == @offer.wants)
+
     if gift.cook == @cook and gift.ingredient == @offer.gives { return :kept }
     if gift.cook == @cook and is_due { return :broken }
     if gift.ingredient == @offer.wants { is_due = true }

@@ -1,5 +1,3 @@
-import ./pot { Gift }
-
 const basil_for_tomato = Offer { gives: :basil, wants: :tomato }
 const promise = Promise { cook: 0, offer: basil_for_tomato, made_at: 0 }
 

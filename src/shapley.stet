@@ -52,6 +52,7 @@ pub fn share(worths: Worths, seat: Seat) -> Int {
   }
 
   claim result == total_over_groups(worths, seat, 32)
+  claim result.abs() <= 1 << 42  // This leaves callers room for their arithmetic.
 
   var total = 0
   for group in 0..32 {

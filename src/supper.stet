@@ -20,7 +20,7 @@ pub data Table {
   pot: List<Gift> = [],
   promises: List<Promise> = [],
   earlier_liars: List<Seat> = [],  // These broke a promise at the supper before this one.
-}
+} where every promise in promises { promise.made_at <= pot.size }
 
 // Returns the cook whose turn it is, or none if the soup is ready.
 pub fn Table.next_cook(self) -> Seat? {
@@ -48,7 +48,6 @@ pub fn View.pot_with(self, ingredient: Ingredient) -> List<Gift> {
 }
 
 pub type Supper { pantries: [List<Ingredient>; 5], pub readonly table: Table }
-  claim every promise in @table.promises { promise.made_at <= @table.pot.size }
 
 pub type NotInPantry { pub ingredient: Ingredient }
 

@@ -77,6 +77,8 @@ fn card_to_copy(view: View) -> Ingredient? {
 }
 
 fn appeal(view: View, card: Ingredient) -> Int {
+  require view.cook != player
+
   gifts = expected_pot(view, card)
   100 * pot.share(gifts, view.cook) - villager_at(view.cook).envy * pot.share(gifts, player)
 }
@@ -105,6 +107,12 @@ fn card_owed(view: View) -> Ingredient? {
 // The partnership that a villager hints at, if any, on the turn when they add `card`.
 pub fn choose_offer(view: View, card: Ingredient) -> Offer? {
   require view.cook != player
+
+  // The offer is one that the rules allow, and an honest cook holds the card that they promise.
+  claim if result is some(offer) {
+    promises.refusal(view.table, view.cook, offer) is none
+      and (villager_at(view.cook).talk != :honest or view.pantry.has(offer.gives))
+  }
 
   talk = villager_at(view.cook).talk
   if talk == :silent { return none }
@@ -137,6 +145,8 @@ fn partnerships(gifts: [Gift]) -> List<Offer> {
 
 // The offer that would raise the cook's share most if the player took it up, if any would.
 fn best_offer(cook: Seat, gifts: [Gift], offers: [Offer], is_kept: Bool) -> Offer? {
+  claim if result is some(offer) { offers.has(offer) }
+
   var best: Offer? = none, best_share = pot.share(gifts, cook)
   for offer in offers {
     var imagined = gifts + [Gift { cook: player, ingredient: offer.wants }]
