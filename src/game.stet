@@ -215,6 +215,8 @@ fn Game.news_since(self, turn: Size) -> Text {
 fn play_villagers(edit supper: Supper) {
   proved require is_quiet(supper.table)
   claim is_waiting(supper)
+  claim supper.table.first_cook == (old supper).table.first_cook
+  claim supper.table.earlier_liars == (old supper).table.earlier_liars
   claim is_start_of((old supper).table.pot, supper.table.pot)
   claim if (old supper).table.pot.is_empty() { supper.table.next_cook() == player }
 
@@ -266,6 +268,16 @@ fn Game.serving_page(self) -> Text {
 }
 
 fn Game.next_supper(edit self) -> Text {
+  // The game ends after its last supper. Any other is followed by one that the next seat leads, and
+  // at which its liars are remembered.
+  claim if old @supper_number == @supper_count {
+    @is_over and result == "\n{serving.final_tally(@scores)}"
+  } else {
+    @is_over == old @is_over
+      and @supper.table.first_cook == (@supper_number - 1) % 5
+      and @supper.table.earlier_liars == promises.liars((old @supper).table)
+  }
+
   if @supper_number == @supper_count {
     @is_over = true
     return "\n{serving.final_tally(@scores)}"

@@ -248,3 +248,45 @@ test "a real supper replays from each cook's own pantry, and nothing else" (
   expect table == game.supper.table
   expect pantries == List.filled_by(5, cook => game.supper.view(cook).pantry)
 }
+
+test "each supper is a fresh deal from the whole deck" (seed: Int) {
+  var game = Game.new(seed, 7), deals = Set<List<Text>>()
+  while not game.is_over {
+    // Villagers who sit before the player have played a card already, unless they added water.
+    dealt = List.filled_by(5, cook => {
+      played = game.supper.table.pot.filter(gift => gift.cook == cook and gift.ingredient != :water)
+      game.supper.view(cook).pantry + played.map(gift => gift.ingredient)
+    })
+
+    expect dealt.map(pantry => Int(pantry.size)) == [6, 5, 5, 5, 5]
+    cards = dealt.flat_map(pantry => pantry)
+    expect Ingredient.all.all(card => cards.count(other => other == card) <= card.cards)
+    deals.add(cards.map(card => "{card.name}").sorted() + dealt[0].map(card => "{card.name}"))
+    game.finish_supper("1")
+    _ = game.respond("")
+  }
+
+  expect deals.size == 7
+}
+
+test "Otto keeps his word to a player who takes him up on it" {
+  var kept = 0
+  for seed in 0..10 {
+    var game = Game.new(seed, 5)
+    while not game.is_over {
+      while not game.is_served() {
+        view = game.supper.view(player)
+        taken_up = promises.open_promises(view.table)
+          .first_where(promise => promise.cook == 2 and view.pantry.has(promise.offer.wants))
+        _ = game.respond(if taken_up is some(promise) { promise.offer.wants.name } else { "1" })
+      }
+
+      table = game.supper.table
+      expect not promises.liars(table).has(2)
+      kept += table.promises.count(made => made.cook == 2 and made.standing(table) == :kept)
+      _ = game.respond("")
+    }
+  }
+
+  expect kept >= 10
+}

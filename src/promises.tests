@@ -38,3 +38,54 @@ test "a promise has to make sense" {
   wants = each(Ingredient.cream, Ingredient.lemon, Ingredient.water)
   expect refusal(table_after([:onion]), 1, Offer { gives: :lemon, wants }) == :not_partners
 }
+
+// With only three cards, a promise is often taken up, and often kept or broken.
+type Card = Ingredient where it is :basil | :tomato | :water
+
+test "a promise stands as the notes say, after every turn" (turns: [Card; 15], made_at: Turn) {
+  made = Promise { cook: made_at % 5, offer: basil_for_tomato, made_at }
+  for size in made_at..=15 {
+    table = Table { ..table_after(turns[..size]), promises: [made] }
+    own_turns = List.filled_by(15, at => at).filter(at => at >= made_at and at % 5 == made.cook)
+    taken = own_turns.filter(at => at < size)
+    deciding = taken.first_where(at => turns[at] == :basil or turns[made_at..at].has(:tomato))
+    expected: Standing = if deciding is some(at) {
+      if turns[at] == :basil { :kept } else { :broken }
+    } else if taken == own_turns {
+      :lapsed
+    } else if turns[made_at..size].has(:tomato) {
+      :due
+    } else {
+      :waiting
+    }
+
+    expect made.standing(table) == expected
+    expect is_believed(table, made.cook) == (expected != :broken)
+    expect open_promises(table).has(made) == (expected is :waiting | :due)
+  }
+}
+
+type Turn = Int where 0 <= it < 10
+
+test "just the cards that share a combination can be offered for each other" {
+  (gives, wants) = (each(Ingredient.all), each(Ingredient.all))
+  combinations = [
+    "onion carrot celery",
+    "potato fish cream",
+    "tomato basil",
+    "fish lemon",
+    "potato leek",
+    "beans bacon",
+    "beans chili",
+  ]
+
+  are_partners = gives != wants
+    and combinations.any(cards => cards.contains(gives.name) and cards.contains(wants.name))
+  expect (refusal(table_after([]), 1, Offer { gives, wants }) is none) == are_partners
+}
+
+test "a cook can promise on their second turn, and again once a promise is settled" {
+  settled: List<Ingredient> = [:basil, :water, :water, :water, :water]
+  expect refusal(table_after(settled), 0, basil_for_tomato) is none
+  expect refusal(table_after(settled + settled), 0, basil_for_tomato) == :last_turn
+}
