@@ -67,7 +67,5 @@ pub proof fn water_is_worthless(a: Helpings, b: Helpings) {
 
   claim worth(a) == worth(b)
 
-  prove every flavor: Flavor { flavor.worth(a) == flavor.worth(b) }
-
   sum_same(flavors, flavor => flavor.worth(a), flavor => flavor.worth(b))
 }

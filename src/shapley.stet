@@ -68,8 +68,6 @@ pub fn average_gain_after(worths: Worths, seat: Seat, earlier: Int) -> Int {
 
   var total = 0
   for group in 0..32 {
-    invariant total == total_after(worths, seat, earlier, group)
-
     if size(group) == earlier { total += orders_after(earlier) * gain(worths, group, seat) }
   }
 
@@ -138,7 +136,6 @@ pub proof fn shares_of_parts_add_up(parts: [Worths], whole: Worths, seat: Seat) 
   claim share(whole, seat) == parts.sum(worths => share(worths, seat))
 
   totals_of_parts_add_up(parts, whole, seat, 32)
-  sum_same(parts, worths => share(worths, seat), worths => total_over_groups(worths, seat, 32))
 }
 
 // A share is the average over the five places in the line.

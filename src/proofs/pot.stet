@@ -23,12 +23,6 @@ proof fn same_helpings(pot: [Gift], group: Group, a: Seat, b: Seat) {
 proof fn water_changes_no_group(pot: [Gift], group: Group, cook: Seat) {
   require every gift in pot { gift.cook != cook or gift.ingredient == :water }
   claim group_worth(pot, joined(group, cook)) == group_worth(pot, group)
-  prove every kind in 0..13 {
-    given(pot, joined(group, cook), kind) == given(pot, group, kind)
-  } by {
-    joining_adds_gifts(pot, group, cook, kind)
-    prove given_by(pot, cook, kind) == 0
-  }
 
   recipes.water_is_worthless(helpings(pot, joined(group, cook)), helpings(pot, group))
 }
