@@ -290,3 +290,36 @@ test "Otto keeps his word to a player who takes him up on it" {
 
   expect kept >= 10
 }
+
+// Besides catching a leak by example, this shows that real games meet the condition of the proof
+// in secrecy.stet.
+test "two deals with the same pantry for the player read the same, until a card is added" {
+  var lines: List<Text> = ["", "look", "help", "cookbook", "0", "turnip", "offer leek for potato"]
+  lines += cook_names.map(name => "why {name}") + ["look", "quit"]
+
+  var earlier = Map<List<Text>, Game>(), pair_count = 0
+  for seed in 0..600 {
+    var game = Game.new(seed, 1)
+    pantry = game.supper.view(player).pantry
+    hand = pantry.map(card => "{card.name}")
+    var twin = copy earlier.get_or_insert(hand, game)
+    if twin.supper == game.supper { continue }
+
+    pair_count += 1
+    expect game.begin() == twin.begin()
+    missing = Ingredient.all.filter(card => card != :water and not pantry.has(card))
+    for line in missing.map(card => "{card.name}") + lines {
+      expect game.respond(line) == twin.respond(line)
+    }
+  }
+
+  expect pair_count >= 10
+}
+
+test "help and the cookbook are shown, and change nothing" {
+  var game = at_second_supper(1)
+  before = game.respond("look")
+  expect game.respond(each("help", "?")) == commands.help + game.prompt()
+  expect game.respond("cookbook").starts_with(cookbook.page())
+  expect game.respond("look") == before
+}

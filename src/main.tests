@@ -26,3 +26,21 @@ test "a game needs a supper" with scenarios {
     expect refused.exit_code == 2 and refused.stderr.contains("has to be at least 1")
   })
 }
+
+test "a game has five suppers, or as many as are asked for" with scenarios {
+  with_tool(() => {
+    (options, count) = each(("", 5), ("--suppers 2", 2))
+    played = run_command(options, input: "1\n1\n1\n\n".repeat(6))
+    expect played.stdout.count("Supper is served") == count
+    expect played.stdout.count("Spoonfuls in all:") == 1
+  })
+}
+
+test "the seed that's given at the end deals the same game again" with scenarios {
+  with_tool(() => {
+    moves = "1\n1\n1\n\n1\n"
+    played = run_command("", input: moves)
+    (_, some(ending)) = played.stdout.cut_text("use --seed ") else panic("no seed was given")
+    expect run_command("--seed {ending.trim_suffix(".\n")}", input: moves) == played
+  })
+}
