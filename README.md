@@ -32,22 +32,52 @@ For every pot:
 - A cook's share is exactly their average contribution over all 120 orders.
 - The shares add up to the soup's full value.
 - Cooks who added the same ingredients get the same share.
-- A cook whose ingredients never change any group's soup gets nothing.
+- A cook whose ingredients never change any group's soup gets nothing. Water is one such case.
 - The order of adding ingredients never alters a share.
+- A cook's credits for the flavors add up to their share, and the credits for a flavor add up to its
+  worth. Nobody has credit for a flavor that's worth nothing in the soup.
+- What a cook adds in each of the five places in the line averages to their share.
 
-For every turn:
+These take what a soup is worth as given. `stet prove --list-claims` says that no trial run met
+most of the lemmas in pot.stet. That's because a trial is cut short before it has worked out one
+share. They aren't empty: working out a share is proved always to finish without a panic, and each
+lemma that has a condition is used to prove a plain case that meets it.
+
+For every line that's typed in a game:
 - A cook can add water or a card that they hold, and nothing else. Adding one moves just that card
   from their pantry to the pot.
-- The view of a supper that a cook is given doesn't depend on what's in the other pantries. The
-  computer cooks choose from that view alone, and the player's screen is drawn from it.
+- A computer cook chooses each card and promise from their own view, which doesn't depend on what's
+  in the other pantries. They make the promise that they chose, and always have a legal move.
+- Nothing that the game prints depends on the other pantries, except through what those cooks have
+  added and promised. Two games that look alike to you before and after a line give the same reply.
+- On your turn, a card of yours goes in next if you name it, or give its place among your choices.
+  No other line costs the turn, and no card or promise is played for you unless you ask for it.
+- When a soup is served, each cook's score gains their own share. Scores start at 0, and nothing
+  else changes them.
+- `why` hands the explanation the present pot, and the cook whom the line was read as naming.
+- A promise only counts as broken if the card that it asked for went in, and its cook then added
+  something else. It only counts as kept if they added the promised card.
+- Each later supper is led by the next seat, and remembers the liars of the one before.
+
+These stop at the text: reading a line as a command, and printing the right names and numbers, are
+only tested. They also take the order of turns within a supper as given, and apart from the computer
+cooks' moves, they say nothing of a line that ends in a panic.
 
 ## What's only tested
-What each ingredient and blend is worth, the deal, the order of turns, the running scores, the
-rules for promises, how the computer cooks choose, and everything that's printed. That includes the
-explanation: generated pots check that its credits add up to the shares. The shares are also
-compared with a slow model that walks through the 120 orders.
+- What each ingredient and blend is worth, the deal, and the order of turns within a supper.
+- Reading commands and options, and what's printed. Tests read the screens of generated games and
+  pots as a player would. They check that the pantry is yours, that a number adds the card beside
+  it, that `why` explains the cook who's named, and that the table of credits, the bowls and the
+  final tally add up to each cook's shares.
+- Which promises are allowed, and the rest of how one is settled, which is compared with a model.
+- Which card and promise a computer cook prefers. Real games check that Otto and Fenna hint, that
+  Otto keeps his word, that Fenna sometimes doesn't, and that Magda copies.
+- That no line crashes the game. Some indexes and sums, such as the scores, are checked at run time.
+
+The shares are also compared with a slow model that walks through the 120 orders.
 
 ## The code
 In src/, recipes.stet values a soup, shapley.stet and pot.stet divide it, supper.stet and
 promises.stet hold the rules of play, and villagers.stet has the computer cooks. game.stet turns
-each line into a reply, and only main.stet reads or prints.
+each line into a reply, secrecy.stet proves that those hide the other pantries, and only main.stet
+reads or prints.
