@@ -89,3 +89,13 @@ test "why prints what the cook adds in each place, and the average" (gifts: Full
     screen.contains("At best it's {most},") and screen.contains("At worst it's {least},")
   }
 }
+
+// The page with its wrapping undone.
+fn prose(gifts: [Gift]) -> Text { page(gifts).words().list().join(" ") }
+
+test "a copy that raises the player's share isn't called a loss" {
+  // Magda's tomato makes her own cream split, which takes the blame for that off the player.
+  gifts = gifts_of([(1, :cream), (0, :tomato), (1, :tomato)])
+  expect pot.share(gifts, 0) - pot.share(gifts[..2], 0) == 60
+  expect prose(gifts).contains("Magda also added tomato, which gained you 1/2.")
+}
