@@ -99,3 +99,67 @@ test "a copy that raises the player's share isn't called a loss" {
   expect pot.share(gifts, 0) - pot.share(gifts[..2], 0) == 60
   expect prose(gifts).contains("Magda also added tomato, which gained you 1/2.")
 }
+
+// With so few cards, pots often have copies, blends, clashes, twins and cooks who add only water.
+type CommonCard = Ingredient where it is :tomato | :basil | :cream | :lemon | :water
+
+test "the remarks are all true, and none is left out" (turns: [CommonCard; 15]) {
+  for size in [5, 10, 15] {
+    gifts = List.filled_by(size, at => Gift { cook: at % 5, ingredient: turns[at] })
+    remarks = copies_in(gifts) + twins_in(gifts) + bystanders_in(gifts)
+    (_, after_table) = page(gifts).cut_text("\n\n")
+    expect (after_table else "").words().list().join(" ") == remarks.join(" ")
+  }
+}
+
+const seats: List<Seat> = [0, 1, 2, 3, 4]
+
+fn cards_of(gifts: [Gift], cook: Seat) -> List<Text> {
+  gifts.filter(gift => gift.cook == cook).map(gift => "{gift.ingredient.name}").sorted()
+}
+
+fn named(cooks: [Seat]) -> Text { listed(cooks.map(cook => cook_names[cook])) }
+
+fn players_total(gifts: [Gift]) -> Int {
+  totals = rows_below(page(gifts), "Who gets the credit").last() else panic("no totals")
+  in_120ths(totals[2])
+}
+
+// What a copy did is the change in the player's total, had water been added in its place.
+fn copies_in(gifts: [Gift]) -> List<Text> {
+  Ingredient.all.filter_map(card => {
+    bringers = seats.filter(cook => cards_of(gifts, cook).has(card.name))
+    if card == :water or bringers.size < 2 or bringers[0] != 0 { return none }
+    watered = gifts.map(gift => {
+      if gift.cook != 0 and gift.ingredient == card {
+        Gift { ..gift, ingredient: :water }
+      } else {
+        gift
+      }
+    })
+
+    cost = players_total(watered) - players_total(gifts)
+    amount = if cost == 0 { "nothing" } else { exact(cost.abs()) }
+    verb = if cost < 0 { "gained" } else { "cost" }
+    "{named(bringers[1..])} also added {card.name}, which {verb} you {amount}."
+  })
+}
+
+fn adds_only_water(gifts: [Gift], cook: Seat) -> Bool {
+  cards_of(gifts, cook).all(card => card == "water")
+}
+
+fn twins_in(gifts: [Gift]) -> List<Text> {
+  seats.filter_map(cook => {
+    alike = seats.filter(other => cards_of(gifts, other) == cards_of(gifts, cook))
+    if alike.size < 2 or alike[0] != cook or adds_only_water(gifts, cook) { return none }
+    "{named(alike)} added the same things, and so get the same share."
+  })
+}
+
+// With this cookbook, water is the only card that never changes a soup.
+fn bystanders_in(gifts: [Gift]) -> List<Text> {
+  idle = seats.filter(cook => adds_only_water(gifts, cook))
+  if idle.is_empty() { return [] }
+  ["{named(idle)} made no difference to anyone's soup, and that earns nothing."]
+}
