@@ -22,6 +22,8 @@
 - The player goes first at the first supper, and the first turn then moves one seat each supper.
 - Each supper's shares and the final tally are shown as exact fractions. Previews and running scores
   are rounded to a tenth for show, and the rounding never affects a score.
+- For each of the player's cards that others added too, supper says what that cost or gained the
+  player: the change in their whole share, had the others left that card out.
 - Cooks whose exact totals are equal share a place, and may share the win.
 - A promise is made before adding a card, and doesn't use up the turn. Its two cards must be in one
   combination, and the one it asks for can't be in the pot yet. A cook has one open promise at a

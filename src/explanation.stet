@@ -1,7 +1,7 @@
 // Explains how a soup was divided.
 import unicode
 import ./pot { Gift }
-import ./recipes { Flavor, Ingredient, flavors }
+import ./recipes { Ingredient, flavors }
 import ./shapley { Group, Seat, everybody, has, joined, nobody }
 import ./villagers { name, player }
 import ./words { exact, indented, listed, paragraph, signed }
@@ -44,14 +44,23 @@ fn own_helpings(gifts: [Gift], cook: Seat) -> recipes.Helpings {
   pot.helpings(gifts, joined(nobody, cook))
 }
 
+// Says what each copy did to the player's whole share, with the blends that the card is in. That
+// can be a gain, since a copy also takes some of the blame for a clash.
 fn copied_gifts(gifts: [Gift]) -> List<Text> {
   Ingredient.all.filter_map(card => {
-    alone = Flavor.plain(card).worth(own_helpings(gifts, player))
+    if card == :water or not gifts.has(Gift { cook: player, ingredient: card }) { return none }
     rivals = cooks_where(cook => cook != player and gifts.has(Gift { cook, ingredient: card }))
-    if alone == 0 or rivals.is_empty() { return none }
-    earned = exact(pot.credit(gifts, player, :plain(card)))
-    "Your {card.name} earned {earned} and not {alone}, since {names(rivals)} added some too."
+    if rivals.is_empty() { return none }
+
+    uncopied = gifts.filter(gift => gift.cook == player or gift.ingredient != card)
+    change = pot.share(gifts, player) - pot.share(uncopied, player)
+    "{names(rivals)} also added {card.name}, which {effect_on_player(change)}."
   })
+}
+
+fn effect_on_player(change: Int) -> Text {
+  if change == 0 { return "cost you nothing" }
+  if change > 0 { "gained you {exact(change)}" } else { "cost you {exact(-change)}" }
 }
 
 fn twins(gifts: [Gift]) -> List<Text> {

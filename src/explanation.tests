@@ -16,9 +16,9 @@ test "a supper with a copy, a partnership, twins and a bystander" {
       * scorch           -6      .      .     -3      .    -3
       IN ALL             12  3 5/6  3 5/6  4 1/3      0     0
 
-    Your tomato earned 2 1/2 and not 4, since Magda added some too. You and
-    Magda added the same things, and so get the same share. Fenna made no
-    difference to anyone's soup, and that earns nothing.
+    Magda also added tomato, which cost you 4 1/6. You and Magda added the same
+    things, and so get the same share. Fenna made no difference to anyone's
+    soup, and that earns nothing.
 
     """
 }
