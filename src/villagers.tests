@@ -21,6 +21,13 @@ test "Magda copies the player's best gift, where Otto plays his best card" {
   expect choose_card(view_for(:otto, [:carrot, :fish], [(0, :carrot)])) == :fish
 }
 
+test "adding a gift twice doesn't hide it from Magda" {
+  // The two leeks earn 7 with their half of the pottage, and the chili earns 3.
+  pairs: List<(Seat, Ingredient)> = [(0, :chili), (3, :potato), (0, :leek), (0, :leek)]
+  expect choose_card(view_for(:magda, [:leek, :fish], pairs)) == :leek
+  expect best_gift(gifts_of([(0, :basil), (0, :basil), (2, :tomato)])) == :basil
+}
+
 test "Magda doesn't copy at a loss, or twice" {
   expect choose_card(view_for(:magda, [:lemon, :leek], [(0, :lemon), (0, :fish), (1, :cream)]))
     == :leek
