@@ -16,6 +16,37 @@ test "the best gift is the one that earns most, and not the one that's worth mos
   expect best_gift(gifts_of([(0, :lemon), (1, :cream)])) is none
 }
 
+// With so few cards, the player often adds one twice, and it often blends or clashes.
+type CommonCard = Ingredient where it is :tomato | :basil | :cream | :chili
+
+// How much the player's share would fall, had they added water whenever they added this card.
+fn missed(gifts: [Gift], card: Ingredient) -> Int {
+  watered = gifts.map(gift => {
+    if gift.cook == 0 and gift.ingredient == card {
+      Gift { cook: 0, ingredient: :water }
+    } else {
+      gift
+    }
+  })
+
+  pot.share(gifts, 0) - pot.share(watered, 0)
+}
+
+test "no card would be missed more than the best gift, and more of it is still best" (
+  turns: [CommonCard; 11],
+) {
+  for size in 0..=11 {
+    gifts = List.filled_by(size, at => Gift { cook: at % 5, ingredient: turns[at] })
+    best = best_gift(gifts)
+    highest = if best is some(card) { missed(gifts, card) } else { 0 }
+    expect Ingredient.all.all(card => missed(gifts, card) <= highest)
+    if best is some(card) {
+      expect highest > 0
+      expect best_gift(gifts + [Gift { cook: 0, ingredient: card }]) == card
+    }
+  }
+}
+
 test "Magda copies the player's best gift, where Otto plays his best card" {
   expect choose_card(view_for(:magda, [:carrot, :fish], [(0, :carrot)])) == :carrot
   expect choose_card(view_for(:otto, [:carrot, :fish], [(0, :carrot)])) == :fish
