@@ -25,6 +25,8 @@
 - For each of the player's cards that others added too, supper says what that cost or gained the
   player: the change in their whole share, had the others left that card out.
 - Cooks whose exact totals are equal share a place, and may share the win.
+- The player's best gift is the card that adds most to their share, counting all their helpings of
+  it. Magda copies it if she holds it, hasn't added it yet and wouldn't lose by it.
 - A promise is made before adding a card, and doesn't use up the turn. Its two cards must be in one
   combination, and the one it asks for can't be in the pot yet. A cook has one open promise at a
   time, and can't make one on their last turn.

@@ -40,13 +40,14 @@ pub fn seat_named(word: Str) -> Seat? {
   if word == "me" or word == "you" { player } else { Int(try Villager.from_name(word)) + 1 }
 }
 
-// The gift that the player would miss most, or none if no gift of theirs is earning anything.
+// The card that the player would miss most, or none if no card of theirs is earning anything. Their
+// helpings of a card are weighed together, since each makes the others less essential.
 pub fn best_gift(gifts: [Gift]) -> Ingredient? {
   share = pot.share(gifts, player)
   var best: Ingredient? = none, highest_loss = 0
-  for at, gift in gifts {
+  for gift in gifts {
     if gift.cook != player { continue }
-    loss = share - pot.share(gifts[..at] + gifts[at + 1..], player)
+    loss = share - pot.share(gifts.filter(other => other != gift), player)
     if loss > highest_loss {
       best = gift.ingredient
       highest_loss = loss
