@@ -55,8 +55,9 @@ For every line that's typed in a game:
 - When a soup is served, each cook's score gains their own share. Scores start at 0, and nothing
   else changes them.
 - `why` hands the explanation the present pot, and the cook whom the line was read as naming.
-- A promise only counts as broken if the card that it asked for went in, and its cook then added
-  something else. It only counts as kept if they added the promised card.
+- A promise is broken, and its cook listed as a liar, just when the card that it asked for went in
+  and they then took a turn without having added theirs. Otherwise it's kept once they add it, and
+  until then it's open for as long as they have a turn left.
 - Each later supper is led by the next seat, and remembers the liars of the one before.
 
 These stop at the text: reading a line as a command, and printing the right names and numbers, are
@@ -69,7 +70,7 @@ cooks' moves, they say nothing of a line that ends in a panic.
   pots as a player would. They check that the pantry is yours, that a number adds the card beside
   it, that `why` explains the cook who's named, and that the table of credits, the bowls and the
   final tally add up to each cook's shares.
-- Which promises are allowed, and the rest of how one is settled, which is compared with a model.
+- Which promises are allowed, and that the villagers disbelieve those who are listed as liars.
 - Which card and promise a computer cook prefers. Real games check that Otto and Fenna hint, that
   Otto keeps his word, that Fenna sometimes doesn't, and that Magda copies.
 - That no line crashes the game. Some indexes and sums, such as the scores, are checked at run time.

@@ -16,23 +16,21 @@ pub type Standing = waiting | due | kept | broken | lapsed
 pub fn Promise.standing(self, table: Table) -> Standing {
   require @made_at <= table.pot.size
 
-  // Nobody is called a liar unless the card that they asked for went in, and they then added
-  // something other than what they'd promised.
   spec since = table.pot[@made_at..]
-  claim if result == :broken {
-    any at, gift in since {
-      gift.cook == @cook
-        and gift.ingredient != @offer.gives
-        and since[..at].any(earlier => earlier.ingredient == @offer.wants)
-    }
+  claim (result == :broken) == @is_broken_by(since)
+
+  // Otherwise it's kept if its cook has added the card, and open only while they have a turn left.
+  claim if result != :broken { (result == :kept) == since.has(@gift()) }
+  claim if result is :waiting | :due | :lapsed {
+    (result == :lapsed) == (table.turns_left(@cook) == 0)
   }
 
-  // A promise only counts as kept if its cook has since added the card.
-  claim if result == :kept { since.has(Gift { cook: @cook, ingredient: @offer.gives }) }
+  claim if result is :waiting | :due { (result == :due) == @is_taken_up_by(since) }
 
   var is_due = false
   for at, gift in table.pot[@made_at..] {
-    invariant is_due == since[..at].any(earlier => earlier.ingredient == @offer.wants)
+    invariant is_due == @is_taken_up_by(since[..at])
+    invariant not since[..at].has(@gift()) and not @is_broken_by(since[..at])
 
     if gift.cook == @cook and gift.ingredient == @offer.gives { return :kept }
     if gift.cook == @cook and is_due { return :broken }
@@ -42,12 +40,33 @@ pub fn Promise.standing(self, table: Table) -> Standing {
   if table.turns_left(@cook) == 0 { :lapsed } else if is_due { :due } else { :waiting }
 }
 
+// The gift that would keep a promise.
+pub spec fn Promise.gift(self) -> Gift { Gift { cook: @cook, ingredient: @offer.gives } }
+
+pub spec fn Promise.is_taken_up_by(self, gifts: [Gift]) -> Bool {
+  gifts.any(gift => gift.ingredient == @offer.wants)
+}
+
+// Whether the cook has had a turn after the card that they asked for went in, and had still not
+// added the promised one by the end of it.
+pub spec fn Promise.is_broken_by(self, gifts: [Gift]) -> Bool {
+  any at, gift in gifts {
+    gift.cook == @cook and @is_taken_up_by(gifts[..at]) and not gifts[..at + 1].has(@gift())
+  }
+}
+
 pub fn open_promises(table: Table) -> List<Promise> {
   table.promises.filter(promise => promise.standing(table) is :waiting | :due)
 }
 
 // The cooks who have broken a promise at this supper.
 pub fn liars(table: Table) -> List<Seat> {
+  claim every cook: Seat {
+    result.has(cook) == any promise in table.promises {
+      promise.cook == cook and promise.is_broken_by(table.pot[promise.made_at..])
+    }
+  }
+
   broken = table.promises.filter(promise => promise.standing(table) == :broken)
   broken.map(promise => promise.cook)
 }

@@ -89,3 +89,9 @@ test "a cook can promise on their second turn, and again once a promise is settl
   expect refusal(table_after(settled), 0, basil_for_tomato) is none
   expect refusal(table_after(settled + settled), 0, basil_for_tomato) == :last_turn
 }
+
+test "a promise that's due is still open, and a cook's own card counts as in the pot" {
+  leek_for_potato = Offer { gives: :leek, wants: :potato }
+  expect refusal(table_after([:onion, :tomato]), 0, leek_for_potato) == :already_promised
+  expect refusal(table_after([:onion, :potato]), 1, leek_for_potato) == :already_in_pot
+}
