@@ -58,14 +58,16 @@ For every line that's typed in a game:
 - A promise is broken, and its cook listed as a liar, just when the card that it asked for went in
   and they then took a turn without having added theirs. Otherwise it's kept once they add it, and
   until then it's open for as long as they have a turn left.
+- Turns go round the table, and the soup is served just when every cook has had three.
+- Only an empty line goes on from a served soup. The game ends when you go on from its last supper
+  or quit, and at no other line.
 - Each later supper is led by the next seat, and remembers the liars of the one before.
 
 These stop at the text: reading a line as a command, and printing the right names and numbers, are
-only tested. They also take the order of turns within a supper as given, and apart from the computer
-cooks' moves, they say nothing of a line that ends in a panic.
+only tested. Apart from the computer cooks' moves, they say nothing of a line that ends in a panic.
 
 ## What's only tested
-- What each ingredient and blend is worth, the deal, and the order of turns within a supper.
+- What each ingredient and blend is worth, and the deal.
 - Reading commands and options, and what's printed. Tests read the screens of generated games and
   pots as a player would. They check that the pantry is yours, that a number adds the card beside
   it, that `why` explains the cook who's named, and that the table of credits, the bowls and the

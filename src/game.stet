@@ -87,6 +87,14 @@ pub fn Game.respond(edit self, line: Str) -> Text {
     was_served and not @is_served() and @supper_number == old @supper_number + 1
   }
 
+  // Only an empty line goes on from a soup that's been served. That ends the game after its last
+  // supper, and nothing else does but `quit`.
+  spec goes_on = was_served and commands.parse(line) == :go_on
+  spec was_last = old @supper_number == old @supper_count
+  claim @supper_count == old @supper_count
+  claim (@supper_number != old @supper_number) == (goes_on and not was_last)
+  claim @is_over == (commands.parse(line) == :quit or (goes_on and was_last))
+
   // `why` explains the share of the cook who's named, in this pot.
   claim if commands.parse(line) is some(:why(cook)) {
     result == explanation.why(@supper.table.pot, cook) + @prompt()
@@ -156,7 +164,11 @@ spec fn is_quiet(table: Table) -> Bool {
   every promise in table.promises { promise.made_at < table.pot.size }
 }
 
-fn Game.is_served(self) -> Bool { @supper.table.next_cook() is none }
+fn Game.is_served(self) -> Bool {
+  claim result == (@supper.table.pot.size == 15)
+
+  @supper.table.next_cook() is none
+}
 
 fn Game.prompt(self) -> Text {
   if @is_over { return "" }

@@ -48,6 +48,29 @@ pub fn View.pot_with(self, ingredient: Ingredient) -> List<Gift> {
 }
 
 pub type Supper { pantries: [List<Ingredient>; 5], pub readonly table: Table }
+  // The turns go round the table from the first cook, three times at most.
+  claim @table.pot.size <= 15
+  claim every turn, gift in @table.pot { gift.cook == (@table.first_cook + turn) % 5 }
+
+// The soup is ready just when every cook has had three turns.
+pub proof fn everyone_gets_three_turns(supper: Supper) {
+  claim (supper.table.next_cook() is none)
+    == every cook in 0..5 { supper.table.pot.count(gift => gift.cook == cook) == 3 }
+
+  prove every cook in 0..5 {
+    supper.table.pot.count(gift => gift.cook == cook)
+      == (supper.table.pot.size + 4 - (cook + 5 - supper.table.first_cook) % 5) / 5
+  } by {
+    turns_taken(supper.table.pot, supper.table.first_cook, cook)
+  }
+}
+
+proof fn turns_taken(pot: [Gift], first_cook: Seat, cook: Seat) {
+  require every turn, gift in pot { gift.cook == (first_cook + turn) % 5 }
+  claim pot.count(gift => gift.cook == cook) == (pot.size + 4 - (cook + 5 - first_cook) % 5) / 5
+
+  if pot.size > 0 { turns_taken(pot[..pot.size - 1], first_cook, cook) }
+}
 
 pub type NotInPantry { pub ingredient: Ingredient }
 
