@@ -58,6 +58,7 @@ For every line that's typed in a game:
 - A promise is broken, and its cook listed as a liar, just when the card that it asked for went in
   and they then took a turn without having added theirs. Otherwise it's kept once they add it, and
   until then it's open for as long as they have a turn left.
+- Otto never breaks a promise.
 - Turns go round the table, and the soup is served just when every cook has had three.
 - Only an empty line goes on from a served soup. The game ends when you go on from its last supper
   or quit, and at no other line.
@@ -74,7 +75,7 @@ only tested. Apart from the computer cooks' moves, they say nothing of a line th
   final tally add up to each cook's shares.
 - Which promises are allowed, and that the villagers disbelieve those who are listed as liars.
 - Which card and promise a computer cook prefers. Real games check that Otto and Fenna hint, that
-  Otto keeps his word, that Fenna sometimes doesn't, and that Magda copies.
+  Fenna sometimes breaks her word, and that Magda copies.
 - That no line crashes the game. Some indexes and sums, such as the scores, are checked at run time.
 
 The shares are also compared with a slow model that walks through the 120 orders.
@@ -82,5 +83,5 @@ The shares are also compared with a slow model that walks through the 120 orders
 ## The code
 In src/, recipes.stet values a soup, shapley.stet and pot.stet divide it, supper.stet and
 promises.stet hold the rules of play, and villagers.stet has the computer cooks. game.stet turns
-each line into a reply, secrecy.stet proves that those hide the other pantries, and only main.stet
-reads or prints.
+each line into a reply, and only main.stet reads or prints. secrecy.stet proves that the replies hide
+the other pantries, and honesty.stet that Otto keeps his word.

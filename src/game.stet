@@ -1,5 +1,5 @@
 // A whole game. It takes the player's lines and returns what to print, and uses no ports.
-part secrecy
+part honesty, secrecy
 
 import random
 import ./commands
@@ -11,7 +11,7 @@ import ./promises { Offer, Promise }
 import ./recipes { Ingredient }
 import ./serving { Scores }
 import ./shapley { Seat }
-import ./supper { Supper, Table, View }
+import ./supper { Supper, Table, View, everyone_gets_three_turns }
 import ./turn_screen
 import ./villagers { player }
 
@@ -44,6 +44,7 @@ pub type Game {
 }
   // The game only waits on the player's turn, so the player can never move for a villager.
   claim is_waiting(@supper)
+  claim otto_is_honest(@supper)
 
 spec fn is_waiting(supper: Supper) -> Bool {
   supper.table.next_cook() is none or supper.table.next_cook() == player
@@ -193,6 +194,7 @@ fn Game.add(edit self, card: Ingredient) -> Text {
   if @is_served() { return already_served }
   turn = @supper.table.pot.size
   @supper.add(card) catch _ { return "You have no {card.name}.\n" }
+  proof adding_stays_honest(old @supper, @supper, Gift { cook: player, ingredient: card })
   play_villagers(edit @supper)
   if @is_served() {
     for cook in 0..5 { @scores[cook] += pot.share(@supper.table.pot, cook) }
@@ -204,6 +206,12 @@ fn Game.add(edit self, card: Ingredient) -> Text {
 fn Game.offer(edit self, offer: Offer) -> Text {
   if @is_served() { return already_served }
   @supper.promise(offer) catch reason { return "{reason.message}\n" }
+  proof promising_stays_honest(old @supper, @supper, Promise {
+    cook: player,
+    offer,
+    made_at: @supper.table.pot.size,
+  })
+
   is_believed = promises.is_believed(@supper.table, player)
   reaction = if is_believed { "Ears prick up." } else { "After last time, nobody believes you." }
   "You promise {offer.gives.name} if anyone adds {offer.wants.name}. {reaction}\n"
@@ -225,8 +233,8 @@ fn Game.news_since(self, turn: Size) -> Text {
 
 // Lets the villagers play until it's the player's turn, or the soup is ready.
 fn play_villagers(edit supper: Supper) {
-  proved require is_quiet(supper.table)
-  claim is_waiting(supper)
+  proved require is_quiet(supper.table), otto_is_honest(supper)
+  claim is_waiting(supper) and otto_is_honest(supper)
   claim supper.table.first_cook == (old supper).table.first_cook
   claim supper.table.earlier_liars == (old supper).table.earlier_liars
   claim is_start_of((old supper).table.pot, supper.table.pot)
@@ -237,7 +245,7 @@ fn play_villagers(edit supper: Supper) {
   claim terminates
 
   while supper.table.next_cook() is some(cook) and cook != player {
-    invariant is_quiet(supper.table)
+    invariant is_quiet(supper.table) and otto_is_honest(supper)
     invariant if (old supper).table.pot.is_empty() {
       supper.table.pot.size <= (5 - supper.table.first_cook) % 5
     }
@@ -250,7 +258,8 @@ fn play_villagers(edit supper: Supper) {
 
 fn play_villager(edit supper: Supper, cook: Seat) {
   require supper.table.next_cook() == cook, cook != player
-  proved require is_quiet(supper.table)
+  proved require is_quiet(supper.table), otto_is_honest(supper)
+  claim otto_is_honest(supper)
 
   // The villager plays the card and makes the offer that they chose, from their own view alone.
   spec seen = (old supper).view(cook)
@@ -265,13 +274,24 @@ fn play_villager(edit supper: Supper, cook: Seat) {
   view = supper.view(cook)
   prove before_speaking(view) == view
   card = villagers.choose_card(view)
+  proof {
+    if cook == otto { otto_pays_what_is_due(supper) }
+  }
+
   if villagers.choose_offer(view, card) is some(offer) {
     prove promises.refusal(supper.table, cook, offer) is none
     supper.promise(offer) catch _ { panic("villagers only make offers that are allowed") }
+    proof promising_stays_honest(old supper, supper, Promise {
+      cook,
+      offer,
+      made_at: supper.table.pot.size,
+    })
   }
 
   prove before_speaking(supper.view(cook)) == view
+  spec before = supper
   supper.add(card) catch _ { panic("villagers only choose cards that they hold") }
+  proof adding_stays_honest(before, supper, Gift { cook, ingredient: card })
 }
 
 fn Game.serving_page(self) -> Text {

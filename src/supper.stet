@@ -56,6 +56,7 @@ pub type Supper { pantries: [List<Ingredient>; 5], pub readonly table: Table }
 pub proof fn everyone_gets_three_turns(supper: Supper) {
   claim (supper.table.next_cook() is none)
     == every cook in 0..5 { supper.table.pot.count(gift => gift.cook == cook) == 3 }
+  claim if supper.table.next_cook() is some(cook) { supper.table.turns_left(cook) > 0 }
 
   prove every cook in 0..5 {
     supper.table.pot.count(gift => gift.cook == cook)

@@ -61,6 +61,15 @@ pub fn choose_card(view: View) -> Ingredient {
   require view.cook != player
   claim result == :water or view.pantry.has(result)
 
+  // An honest cook whose promise is due adds its card, if they hold it.
+  spec due = view.table.promises.filter(promise => {
+    promise.cook == view.cook and promise.standing(view.table) == :due
+  })
+
+  claim if villager_at(view.cook).talk == :honest and due is [promise, ..] {
+    result == promise.offer.gives or not view.pantry.has(promise.offer.gives)
+  }
+
   villager = villager_at(view.cook)
   if villager.talk == :honest and card_owed(view) is some(card) { return card }
   if villager.copies and card_to_copy(view) is some(card) { return card }
