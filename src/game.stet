@@ -165,6 +165,11 @@ spec fn is_quiet(table: Table) -> Bool {
   every promise in table.promises { promise.made_at < table.pot.size }
 }
 
+proof fn nothing_to_leave_out(view: View) {
+  require is_quiet(view.table)
+  claim before_speaking(view) == view
+}
+
 fn Game.is_served(self) -> Bool {
   claim result == (@supper.table.pot.size == 15)
 
@@ -245,12 +250,9 @@ fn play_villagers(edit supper: Supper) {
   claim terminates
 
   while supper.table.next_cook() is some(cook) and cook != player {
-    invariant is_quiet(supper.table) and otto_is_honest(supper)
     invariant if (old supper).table.pot.is_empty() {
       supper.table.pot.size <= (5 - supper.table.first_cook) % 5
     }
-
-    invariant is_start_of((old supper).table.pot, supper.table.pot)
 
     play_villager(edit supper, cook)
   }
@@ -272,14 +274,13 @@ fn play_villager(edit supper: Supper, cook: Seat) {
     }
 
   view = supper.view(cook)
-  prove before_speaking(view) == view
+  proof nothing_to_leave_out(view)
   card = villagers.choose_card(view)
   proof {
     if cook == otto { otto_pays_what_is_due(supper) }
   }
 
   if villagers.choose_offer(view, card) is some(offer) {
-    prove promises.refusal(supper.table, cook, offer) is none
     supper.promise(offer) catch _ { panic("villagers only make offers that are allowed") }
     proof promising_stays_honest(old supper, supper, Promise {
       cook,

@@ -60,26 +60,6 @@ proof fn adding_stays_honest(before: Supper, after: Supper, gift: Gift) {
   }
 
   claim otto_is_honest(after)
-
-  prove every promise in table.promises {
-    promise.made_at <= table.pot.size
-      and is_unkept(promise, after.table.pot)
-        == (is_unkept(promise, table.pot) and gift != promise.gift())
-      and (promise.cook != otto or not promise.is_broken_by(after.table.pot[promise.made_at..]))
-  } by {
-    prove after.table.pot[promise.made_at..] == table.pot[promise.made_at..] + [gift]
-    one_more_gift(promise, table.pot[promise.made_at..], gift)
-  }
-}
-
-proof fn one_more_gift(promise: Promise, gifts: [Gift], gift: Gift) {
-  claim if promise.is_broken_by(gifts + [gift]) {
-    promise.is_broken_by(gifts)
-      or (gift.cook == promise.cook
-        and promise.is_taken_up_by(gifts)
-        and gift != promise.gift()
-        and not gifts.has(promise.gift()))
-  }
 }
 
 proof fn promising_stays_honest(before: Supper, after: Supper, promise: Promise) {
@@ -92,8 +72,4 @@ proof fn promising_stays_honest(before: Supper, after: Supper, promise: Promise)
   require promise.cook != otto or before.view(otto).pantry.has(promise.offer.gives)
 
   claim otto_is_honest(after)
-
-  prove every earlier in table.promises {
-    promise.cook != otto or not is_unkept(earlier, table.pot)
-  }
 }

@@ -28,10 +28,7 @@ pub fn Promise.standing(self, table: Table) -> Standing {
   claim if result is :waiting | :due { (result == :due) == @is_taken_up_by(since) }
 
   var is_due = false
-  for at, gift in table.pot[@made_at..] {
-    invariant is_due == @is_taken_up_by(since[..at])
-    invariant not since[..at].has(@gift()) and not @is_broken_by(since[..at])
-
+  for gift in table.pot[@made_at..] {
     if gift.cook == @cook and gift.ingredient == @offer.gives { return :kept }
     if gift.cook == @cook and is_due { return :broken }
     if gift.ingredient == @offer.wants { is_due = true }
