@@ -1,4 +1,4 @@
-import ./reading { cook_names, in_120ths, rows_below }
+import ./reading { cook_names, in_120ths, rows_below, unwrapped }
 
 fn gifts_of(pairs: [(Seat, Ingredient)]) -> List<Gift> {
   pairs.map(((cook, ingredient)) => Gift { cook, ingredient })
@@ -90,14 +90,11 @@ test "why prints what the cook adds in each place, and the average" (gifts: Full
   }
 }
 
-// The page with its wrapping undone.
-fn prose(gifts: [Gift]) -> Text { page(gifts).words().list().join(" ") }
-
 test "a copy that raises the player's share isn't called a loss" {
   // Magda's tomato makes her own cream split, which takes the blame for that off the player.
   gifts = gifts_of([(1, :cream), (0, :tomato), (1, :tomato)])
   expect pot.share(gifts, 0) - pot.share(gifts[..2], 0) == 60
-  expect prose(gifts).contains("Magda also added tomato, which gained you 1/2.")
+  expect unwrapped(page(gifts)).contains("Magda also added tomato, which gained you 1/2.")
 }
 
 // With so few cards, pots often have copies, blends, clashes, twins and cooks who add only water.
@@ -108,7 +105,7 @@ test "the remarks are all true, and none is left out" (turns: [CommonCard; 15]) 
     gifts = List.filled_by(size, at => Gift { cook: at % 5, ingredient: turns[at] })
     remarks = copies_in(gifts) + twins_in(gifts) + bystanders_in(gifts)
     (_, after_table) = page(gifts).cut_text("\n\n")
-    expect (after_table else "").words().list().join(" ") == remarks.join(" ")
+    expect unwrapped(after_table else "") == remarks.join(" ")
   }
 }
 

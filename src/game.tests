@@ -323,3 +323,43 @@ test "help and the cookbook are shown, and change nothing" {
   expect game.respond("cookbook").starts_with(cookbook.page())
   expect game.respond("look") == before
 }
+
+test "every supper is numbered, and each of its turns is told once, in order" (
+  seed: Int,
+  picks: Picks,
+) {
+  var game = Game.new(seed, 3)
+  var told = game.begin()
+  for number in 1..=3 {
+    expect told.contains("===== Supper {number} of 3 =====")
+    for pick in picks { told.add(game.play(pick)) }
+    turns = told.lines().filter_map(line => match line.words().list() {
+      [cook, "add" | "adds", card, ..] if cook_names.has(cook) => "{cook} {card.trim_chars(marks)}"
+      else => none
+    })
+
+    gifts = game.supper.table.pot
+    expect turns == gifts.map(gift => "{cook_names[gift.cook]} {gift.ingredient.name}")
+    expect told.contains("The bowls, which add up to exactly {pot.worth(gifts)}:")
+    expect told.contains("Press Enter for the next supper") == (number < 3)
+    told = game.respond("")
+  }
+}
+
+const marks = ascii_set(".,")
+
+test "a player who breaks a promise is told so, and that the next isn't believed" {
+  var seed = 0
+  while not Game.new(seed, 2).supper.view(player).pantry.has(:carrot) { seed += 1 }
+  var game = Game.new(seed, 2)
+  for line in ["offer celery for carrot", "carrot"] { _ = game.respond(line) }
+  expect game.respond("pass").starts_with("\nYou add water, and not the promised celery.")
+  for line in ["pass", ""] { _ = game.respond(line) }
+
+  // Four villagers can't have added all five of these.
+  offers = [
+    "leek for potato", "basil for tomato", "fish for lemon", "beans for chili", "onion for celery",
+  ]
+  replies = offers.map(offer => game.respond("offer {offer}"))
+  expect replies.count(reply => reply.contains("After last time, nobody believes you.")) == 1
+}

@@ -1,4 +1,5 @@
 import ./promises { Offer }
+import ./reading { is_rounded, unwrapped }
 import ./recipes { Ingredient }
 
 // The player goes first, and these go in, one for each turn.
@@ -64,4 +65,22 @@ test "earlier turns are told as they happened, without the promises that came la
 
     """
   expect turns_since(table, 4) == ""
+}
+
+test "any turn names just the blends that it completes, and any change in the player's share" (
+  turns: [Ingredient; 15],
+) {
+  gifts = List.filled_by(15, at => Gift { cook: at % 5, ingredient: turns[at] })
+  for at, card in turns {
+    story = unwrapped(told(turns[..=at]))
+    for blend in Blend.all {
+      missing = blend.needs.filter(needed => not turns[..at].has(needed))
+      expect story.contains("{blend.title} ({signed(blend.worth)})") == (missing == [card])
+    }
+
+    change = pot.share(gifts[..=at], 0) - pot.share(gifts[..at], 0)
+    (_, effect) = story.cut_text("Your share: ")
+    expect (effect is none) == (change == 0)
+    if effect is some(rest) { expect is_rounded(rest.cut(' ').0.trim_suffix("."), change) }
+  }
 }

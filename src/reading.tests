@@ -36,3 +36,12 @@ test in_120ths {
   "2/3"    => 80
   "-9 1/3" => -1120
 }
+
+// Whether an amount such as "+9.3" is this many 120ths, to the nearest tenth.
+pub fn is_rounded(amount: Str, exact: Int) -> Bool {
+  tenths = number(amount.replace(".", ""))
+  (12 * tenths - exact).abs() <= 6
+}
+
+// The text with its wrapping undone.
+pub fn unwrapped(screen: Str) -> Text { screen.words().list().join(" ") }

@@ -1,4 +1,5 @@
 import ./promises { Offer, Promise }
+import ./reading { cook_names, is_rounded, rows_below }
 
 test "each card shows what it would do to the soup and to the player's share" {
   gifts: List<Gift> = [Gift { cook: 3, ingredient: :onion }, Gift { cook: 4, ingredient: :cream }]
@@ -49,4 +50,37 @@ test "open promises are listed, with a warning about a known liar" {
     Fenna has promised leek, if anyone adds potato. Nobody believes it.
 
     """
+}
+
+test "the shares, previews and notes are right for any pot" (
+  turns: [Ingredient; 14],
+  first_cook: Seat,
+) {
+  for turn in 1..=3 {
+    size = (5 - first_cook) % 5 + 5 * (turn - 1)
+    gifts = List.filled_by(size, at => Gift { cook: (first_cook + at) % 5, ingredient: turns[at] })
+    cards = Ingredient.all.filter(card => card != :water)
+    screen = page(View { cook: 0, pantry: cards, table: Table { first_cook, pot: gifts } })
+    if size > 0 {
+      for cook, row in rows_below(screen, "The soup is worth {pot.worth(gifts)}.") {
+        expect row[0] == cook_names[cook] and is_rounded(row[1], pot.share(gifts, cook))
+      }
+    }
+
+    rows = rows_below(screen, "Your pantry, on turn {turn} of 3")[1..]
+    for at, card in cards {
+      after = gifts + [Gift { cook: 0, ingredient: card }]
+      expect rows[at][1] == card.name
+      expect rows[at][2].to_int() == pot.worth(after) - pot.worth(gifts)
+      expect is_rounded(rows[at][3], pot.share(after, 0) - pot.share(gifts, 0))
+
+      note = rows[at].get(4) else ""
+      is_repeat = turns[..size].has(card)
+      expect note.contains("a repeat") == is_repeat
+      for blend in Blend.all {
+        missing = blend.needs.filter(needed => not turns[..size].has(needed))
+        expect note.contains("{blend.title} {signed(blend.worth)}") == (missing == [card])
+      }
+    }
+  }
 }
