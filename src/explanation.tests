@@ -63,6 +63,11 @@ test "the printed table adds up, across to each flavor and down to each share" (
   }
 
   expect totals[1..] == List.filled_by(5, cook => pot.share(gifts, cook))
+
+  for card in Ingredient.all {
+    count = gifts.count(gift => gift.ingredient == card)
+    if count > 1 and card != :water { expect rows.any(row => row[0] == "{card.name} x{count}") }
+  }
 }
 
 test "why prints what the cook adds in each place, and the average" (gifts: FullPot, cook: Seat) {
@@ -87,6 +92,13 @@ test "why prints what the cook adds in each place, and the average" (gifts: Full
     screen.contains("It's {most},")
   } else {
     screen.contains("At best it's {most},") and screen.contains("At worst it's {least},")
+  }
+
+  // The cook really adds that much after the company that's named.
+  for line in screen.lines().filter(line => line.starts_with("At ")) {
+    before = gifts.filter(gift => line.lower_ascii().contains(cook_names[gift.cook].lower_ascii()))
+    after = before + gifts.filter(gift => gift.cook == cook)
+    expect line.contains("it's {signed(pot.worth(after) - pot.worth(before))},")
   }
 }
 

@@ -17,6 +17,11 @@ test "every card is worth less the second time" {
   expect ingredient.cards == 0 or 0 <= ingredient.second < ingredient.first
 }
 
+test "no helping after the second adds anything" {
+  ingredient = each(Ingredient.all)
+  expect worth_of(List.filled(each(2..=15), ingredient)) == ingredient.first + ingredient.second
+}
+
 test "a blend needs all of its ingredients, and counts once" {
   expect worth_of([:onion, :carrot]) == 6 + 4
   expect worth_of([:onion, :carrot, :celery]) == 6 + 4 + 2 + 12

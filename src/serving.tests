@@ -1,3 +1,5 @@
+import ./reading { cook_names, rows_below }
+
 test "the bowls are exact, and a debt is named" {
   gifts: List<Gift> = [
     Gift { cook: 0, ingredient: :cream },
@@ -34,4 +36,17 @@ test "cooks who tie share a place" {
     You and Otto share the stone.
 
     """
+}
+
+type Score = Int where -1 <= it <= 1
+
+test "the winners are just the cooks whom nobody beat" (scores: [Score; 5]) {
+  tally = final_tally([scores[0], scores[1], scores[2], scores[3], scores[4]])
+  rows = rows_below(tally, "Spoonfuls in all")
+  verdict = tally.lines().last() else panic("no verdict")
+  for cook, cook_name in cook_names {
+    ahead = scores.count(score => score > scores[cook])
+    expect rows.filter(row => row[1] == cook_name).map(row => row[0]) == ["{ahead + 1}."]
+    expect verdict.contains(cook_name) == (ahead == 0)
+  }
 }

@@ -11,6 +11,18 @@ test "the player is dealt six cards and each villager five, from the one deck" (
   }
 }
 
+test "over many deals, each cook gets each card about as often as the deck has it" {
+  deals = List.filled_by(2000, seed => dealt(seed))
+  deck_size = Ingredient.all.sum(card => card.cards)
+  for seat, size in [6, 5, 5, 5, 5] {
+    for card in Ingredient.all {
+      count = deals.sum(supper => supper.pantries[seat].count(held => held == card))
+      fair = deals.size * size * card.cards / deck_size
+      expect (count - fair).abs() <= fair * 15 / 100  // That's about four standard deviations.
+    }
+  }
+}
+
 test "turns go round the table three times from the first cook" {
   var supper = dealt(1, first_cook: 3)
   while supper.table.next_cook() is not none { supper.add(:water) }
