@@ -71,3 +71,5 @@ test "an offer names two cards" {
   expect parse("offer basil for tomato") == :offer(Offer { gives: :basil, wants: :tomato })
   expect parse(each("offer", "offer basil", "offer basil for turnip")) is none
 }
+
+test "quit has a short form" { expect parse(each("quit", "Q")) == :quit }

@@ -104,3 +104,11 @@ test "a villager takes up a promise, unless it comes from a liar" {
   view.table.earlier_liars.push(0)
   expect choose_card(view) == :onion
 }
+
+test "a villager counts on a promise that's due, if it's someone else's" {
+  // With the promised basil coming, chili would scorch.
+  (speaker, expected) = each((0, Ingredient.celery), (3, Ingredient.chili))
+  var view = view_for(:fenna, [:celery, :chili], [(1, :tomato)])
+  view.table.promises.push(Promise { cook: speaker, offer: basil_for_tomato, made_at: 0 })
+  expect choose_card(view) == expected
+}
