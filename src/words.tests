@@ -1,3 +1,5 @@
+import ./reading { is_rounded }
+
 expect [signed(3), signed(0), signed(-3)] == ["+3", "0", "-3"]
 
 expect [rounded(0), rounded(1120), rounded(30), rounded(-30), rounded(-2), rounded(238)]
@@ -23,4 +25,8 @@ test "an exact share reads back as the same amount" (share: i32) {
   }
 
   expect share == if text.starts_with("-") { -size } else { size }
+}
+
+test "a rounded share is the nearest tenth, however large" (share: i32) {
+  expect is_rounded(rounded(share), share)
 }
