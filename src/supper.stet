@@ -29,6 +29,9 @@ pub fn Table.next_cook(self) -> Seat? {
 
 // This counts the cook's present turn, if it's theirs.
 pub fn Table.turns_left(self, cook: Seat) -> Int {
+  // The claims about promises are written in terms of this, so this says when it runs out.
+  claim (result == 0) == (@pot.count(gift => gift.cook == cook) == 3)
+
   turns_each - @pot.count(gift => gift.cook == cook)
 }
 
