@@ -6,6 +6,9 @@
   shares from adding up to the soup's value.
 - **Is the stone worth anything?** No. Nobody brought it, so any value that it had couldn't be
   shared by contribution.
+- **How hard should the computer cooks try to duplicate your gifts?** Only Magda sets out to, and
+  only your single best one. Any other copy is made because it suits that cook. She could go on to
+  your next best when she lacks the best, which would make the game harder.
 
 ## Rules that must always hold
 1. My share is my average contribution over all 120 orders in which the five of us might have joined.

@@ -14,8 +14,8 @@ combine (tomato and basil) and clash (cream and lemon), and a second onion makes
 essential. Before you choose, you see what each card would do to the soup and to your share. After
 each supper, a table shows who gets the credit for every flavor. The most spoonfuls in all wins.
 
-Magda copies your best gift, and Bram spoils it if he can. Otto and Fenna hint at partnerships, but
-only Otto always keeps his word.
+Magda copies your best gift if she holds it, and Bram will give up some of his own share to cut
+yours. Otto and Fenna hint at partnerships, but only Otto always keeps his word.
 
 | Type | To |
 |-|-|
@@ -48,8 +48,8 @@ For every line that's typed in a game:
   from their pantry to the pot.
 - A computer cook chooses each card and promise from their own view, which doesn't depend on what's
   in the other pantries. They make the promise that they chose, and always have a legal move.
-- Nothing that the game prints depends on the other pantries, except through what those cooks have
-  added and promised. Two games that look alike to you before and after a line give the same reply.
+- No reply depends on the other pantries, except through what those cooks have added and promised.
+  Two games that look alike to you before and after a line give the same reply.
 - On your turn, a card of yours goes in next if you name it, or give its place among your choices.
   No other line costs the turn, and no card or promise is played for you unless you ask for it.
 - When a soup is served, each cook's score gains their own share. Scores start at 0, and nothing
@@ -65,14 +65,16 @@ For every line that's typed in a game:
 - Each later supper is led by the next seat, and remembers the liars of the one before.
 
 These stop at the text: reading a line as a command, and printing the right names and numbers, are
-only tested. Apart from the computer cooks' moves, they say nothing of a line that ends in a panic.
+only tested. So is main.stet, which passes the lines and replies on, and prints the seed once you've
+left. Apart from the computer cooks' moves, they say nothing of a line that ends in a panic.
 
 ## What's only tested
-- What each ingredient and blend is worth, and the deal.
+- That a soup is worth what the printed cookbook says, and that the deal is fair.
 - Reading commands and options, and what's printed. Tests read the screens of generated games and
   pots as a player would. They check that the pantry is yours, that a number adds the card beside
   it, that `why` explains the cook who's named, and that the table of credits, the bowls and the
-  final tally add up to each cook's shares.
+  final tally add up to each cook's shares. They also check the previews, what's told of each turn,
+  the remarks at supper and who's named as the winner.
 - Which promises are allowed, and that the villagers disbelieve those who are listed as liars.
 - Which card and promise a computer cook prefers. Real games check that Otto and Fenna hint, that
   Fenna sometimes breaks her word, and that Magda copies.
@@ -83,5 +85,5 @@ The shares are also compared with a slow model that walks through the 120 orders
 ## The code
 In src/, recipes.stet values a soup, shapley.stet and pot.stet divide it, supper.stet and
 promises.stet hold the rules of play, and villagers.stet has the computer cooks. game.stet turns
-each line into a reply, and only main.stet reads or prints. secrecy.stet proves that the replies hide
-the other pantries, and honesty.stet that Otto keeps his word.
+each line into a reply, and only main.stet reads or prints. secrecy.stet proves that the replies
+hide the other pantries, and honesty.stet that Otto keeps his word.
