@@ -1,14 +1,7 @@
 # Notes
 
 ## Open questions about the spec
-- **Can a share be negative?** Flavors clash, so a cook can make the soup worse on average. The
-  share then stays negative and comes off that cook's score. Raising it to zero would stop the
-  shares from adding up to the soup's value.
-- **Is the stone worth anything?** No. Nobody brought it, so any value that it had couldn't be
-  shared by contribution.
-- **How hard should the computer cooks try to duplicate your gifts?** Only Magda sets out to, and
-  only your single best one. Any other copy is made because it suits that cook. She could go on to
-  your next best when she lacks the best, which would make the game harder.
+None.
 
 ## Rules that must always hold
 1. My share is my average contribution over all 120 orders in which the five of us might have joined.
@@ -20,6 +13,8 @@
 7. The explanation at supper adds up to the shares that were really served.
 
 ## Other rules
+- A share may be negative, and comes off that cook's score.
+- The stone is worth nothing.
 - Each supper is a fresh deal from the whole deck. The player gets six cards and each villager five,
   since only the player's gifts are envied.
 - The player goes first at the first supper, and the first turn then moves one seat each supper.
@@ -28,6 +23,7 @@
 - For each of the player's cards that others added too, supper says what that cost or gained the
   player: the change in their whole share, had the others left that card out.
 - Cooks whose exact totals are equal share a place, and may share the win.
+- Only Magda sets out to copy, and only the player's single best gift.
 - The player's best gift is the card that adds most to their share, counting all their helpings of
   it. Magda copies it if she holds it, hasn't added it yet and wouldn't lose by it.
 - A promise is made before adding a card, and doesn't use up the turn. Its two cards must be in one
@@ -36,4 +32,5 @@
 - A promise is kept by adding its card at any later point, and broken by adding something else once
   the card that it asked for is in. If its cook has no turn left by then, it lapses without blame.
 - The villagers ignore the promises of a cook who broke one at this supper or the one before.
+- A line may be of any length.
 - A line that's refused doesn't cost the turn. The end of the input leaves the game, with exit code 0.

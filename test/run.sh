@@ -26,6 +26,10 @@ done
 exec 3>&-
 wait $!
 
+# A line may be of any length.
+{ head -c 20000000 /dev/zero | tr '\0' ' '; echo pass; } | "$PROGRAM" --seed 1 > wide
+grep -q 'You add water' wide
+
 # A very long game still ends, and every line fits a terminal.
 awk 'BEGIN { for (i = 0; i < 2000; i++) printf "%d\n1\n1\nwhy bram\n\n", i % 2 + 1 }' |
   "$PROGRAM" --seed 1 --suppers 2000 > long
