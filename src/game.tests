@@ -35,6 +35,29 @@ test "a line that's refused doesn't cost the turn" {
   expect game.supper.view(player) == before
 }
 
+const turn_prompt: Text = "\nWhat will you add? (a name or a number; offer, why, cookbook, help)\n"
+const tally_prompt: Text = "\nPress Enter for the final tally, or ask why, as in \"why magda\".\n"
+const offer_advice: Text = "Make an offer with two cards, as in \"offer basil for tomato\".\n"
+const unknown: Text = "I don't know that one. Type help for the commands.\n"
+
+test "an offer without two cards is shown how to make one" {
+  var game = Game.new(5, 1)
+  for line in ["offer", "offer basil", "offer basil for turnip", "  OFFER beans chili"] {
+    expect game.respond(line) == offer_advice + turn_prompt
+  }
+
+  expect game.respond("offer beans for bacon")
+    == "You promise beans if anyone adds bacon. Ears prick up.\n{turn_prompt}"
+}
+
+test "an unknown line is followed by the prompt, and an offer after supper is too late" {
+  var game = Game.new(5, 1)
+  for line in ["turnip", "why not"] { expect game.respond(line) == unknown + turn_prompt }
+  for line in ["potato", "tomato", "beans"] { _ = game.respond(line) }
+  expect game.respond("offer") == "This soup has been served.\n{tally_prompt}"
+  expect game.respond("turnip") == unknown + tally_prompt
+}
+
 test "nothing can be added to a soup that's been served" {
   var game = Game.new(1, 1)
   game.finish_supper("1")
