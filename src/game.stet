@@ -96,6 +96,12 @@ pub fn Game.respond(edit self, line: Str) -> Text {
   claim (@supper_number != old @supper_number) == (goes_on and not was_last)
   claim @is_over == (commands.parse(line) == :quit or (goes_on and was_last))
 
+  // Every line that doesn't end the game is answered with the prompt at the end.
+  claim @is_over or result.ends_with(@prompt())
+
+  // A line that's refused changes nothing.
+  claim @is_over or goes_on or is_allowed_move(line, seen) or identical(self, old self)
+
   // `why` explains the share of the cook who's named, in this pot.
   claim if commands.parse(line) is some(:why(cook)) {
     result == explanation.why(@supper.table.pot, cook) + @prompt()
@@ -148,6 +154,16 @@ spec fn card_asked_for(line: Str, view: View) -> Ingredient? {
     some(:add_numbered(number)) => view.choices().get(number - 1)
     else => none
   }
+}
+
+// Whether a line asks for a card that the cook can add now, or a promise that they can make.
+spec fn is_allowed_move(line: Str, view: View) -> Bool {
+  if view.table.next_cook() is none { return false }
+  if commands.parse(line) is some(:offer(offer)) {
+    return promises.refusal(view.table, view.cook, offer) is none
+  }
+
+  card_asked_for(line, view) is some(card) and view.choices().has(card)
 }
 
 spec fn is_start_of(earlier: [Gift], later: [Gift]) -> Bool {

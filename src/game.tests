@@ -36,6 +36,7 @@ test "a line that's refused doesn't cost the turn" {
 }
 
 const turn_prompt: Text = "\nWhat will you add? (a name or a number; offer, why, cookbook, help)\n"
+const supper_prompt: Text = "\nPress Enter for the next supper, or ask why, as in \"why magda\".\n"
 const tally_prompt: Text = "\nPress Enter for the final tally, or ask why, as in \"why magda\".\n"
 const offer_advice: Text = "Make an offer with two cards, as in \"offer basil for tomato\".\n"
 const unknown: Text = "I don't know that one. Type help for the commands.\n"
@@ -56,6 +57,50 @@ test "an unknown line is followed by the prompt, and an offer after supper is to
   for line in ["potato", "tomato", "beans"] { _ = game.respond(line) }
   expect game.respond("offer") == "This soup has been served.\n{tally_prompt}"
   expect game.respond("turnip") == unknown + tally_prompt
+}
+
+test "the game knows every word that its prompt lists" {
+  var game = Game.new(5, 1)
+  listed = game.begin().lines().last()?.cut(';').1 else panic("the prompt lists no words")
+  for word in listed.trim_suffix(")").split(',') {
+    expect not game.respond(word).contains("don't know")
+  }
+}
+
+// Half of these are words of a whole offer, so that drawn lines often come close to one.
+table Word | typed: Str | is_card: Bool {
+  basil    | "basil"    | true
+  tomato   | "Tomato"   | true
+  link     | "FOR"      | false
+  turnip   | "turnip"   | false
+  number   | "1"        | false
+  offer    | "offer"    | false
+}
+
+test "any line that begins with offer is a whole offer, or is shown one and changes nothing" (
+  seed: Int,
+  words: [Word; 4],
+) {
+  var game = Game.new(seed, 1)
+  for turn in 0..=3 {
+    before = copy game
+    for size in 0..=4 {
+      is_whole = size == 3 and words[0].is_card and words[1] == :link and words[2].is_card
+      for (start, gap) in [("offer", " "), ("\t OFFER", "  "), (" oFFer", "\t")] {
+        var tried = copy before
+        reply = tried.respond(start + words[..size].map(word => gap + word.typed).join(""))
+        if turn == 3 {
+          expect reply == "This soup has been served.\n{tally_prompt}"
+        } else {
+          expect (reply == offer_advice + turn_prompt) == not is_whole
+        }
+
+        expect is_whole or tried.supper == before.supper
+      }
+    }
+
+    _ = game.respond("1")
+  }
 }
 
 test "nothing can be added to a soup that's been served" {
@@ -117,6 +162,8 @@ test "no lines crash a game, cheat the scores or overflow the terminal" (
 
     expect reply.lines().all(printed => printed.size <= 80)
     expect reply.ends_with("\n")
+    expect game.is_over
+      or [turn_prompt, supper_prompt, tally_prompt].any(end => reply.ends_with(end))
     if game.is_served() { soups[game.supper_number] = pot.worth(game.supper.table.pot) }
     expect game.scores.sum() == 120 * soups.values().sum()
   }
