@@ -11,6 +11,8 @@ None.
 5. The order in which things went into the pot never alters the division.
 6. Nobody sees my pantry, I see nobody else's, and nobody adds a card that they don't hold.
 7. The explanation at supper adds up to the shares that were really served.
+8. Every line that doesn't end the game is answered with a prompt at the end, and a refused line
+   changes nothing.
 
 ## Other rules
 - A share may be negative, and comes off that cook's score.
@@ -33,4 +35,6 @@ None.
   the card that it asked for is in. If its cook has no turn left by then, it lapses without blame.
 - The villagers ignore the promises of a cook who broke one at this supper or the one before.
 - A line may be of any length.
-- A line that's refused doesn't cost the turn. The end of the input leaves the game, with exit code 0.
+- A line whose first word is `offer`, and that isn't `offer CARD for CARD`, is shown an example. Once
+  the soup is served, it's told so instead. Water counts as a card here, and combines with nothing.
+- The end of the input leaves the game, with exit code 0.

@@ -9,6 +9,7 @@ pub type Command =
   | add(Ingredient)
   | add_numbered(Int)
   | offer(Offer)
+  | unclear_offer
   | why(Seat)
   | look
   | cookbook
@@ -34,11 +35,12 @@ pub fn parse(line: Str) -> Command? {
     [] => :go_on
     ["pass"] => :add(:water)
     ["offer", gives, "for", wants] => {
-      :offer(Offer {
-        gives: try Ingredient.from_name(gives),
-        wants: try Ingredient.from_name(wants),
-      })
+      match (Ingredient.from_name(gives), Ingredient.from_name(wants)) {
+        (some(given), some(wanted)) => :offer(Offer { gives: given, wants: wanted })
+        else => :unclear_offer
+      }
     }
+    ["offer", ..] => :unclear_offer
     ["why"] => :why(player)
     ["why", cook] => :why(try seat_named(cook))
     ["look"] => :look
@@ -69,7 +71,8 @@ test "why asks about a cook" {
 
 test "an offer names two cards" {
   expect parse("offer basil for tomato") == :offer(Offer { gives: :basil, wants: :tomato })
-  expect parse(each("offer", "offer basil", "offer basil for turnip")) is none
+  expect parse(each("offer", "offer basil", "offer basil for turnip")) == :unclear_offer
+  expect parse(each("offers", "add offer", "basil for tomato")) is none
 }
 
 test "quit has a short form" { expect parse(each("quit", "Q")) == :quit }

@@ -34,6 +34,10 @@ const welcome: Text = """
 
   """
 
+const unknown_line: Text = "I don't know that one. Type help for the commands.\n"
+const how_to_offer: Text = "Make an offer with two cards, as in \"offer basil for tomato\".\n"
+const already_served: Text = "This soup has been served.\n"
+
 pub type Game {
   rng: random.Rng,
   supper_count: SupperCount,
@@ -128,12 +132,13 @@ pub fn Game.respond(edit self, line: Str) -> Text {
       }
   }
 
-  command = commands.parse(line) else return "I don't know that one. Type help for the commands.\n"
+  command = commands.parse(line) else return unknown_line + @prompt()
   reply = match command {
     :go_on => if @is_served() { @next_supper() } else { "" }
     :add(card) => @add(card)
     :add_numbered(number) => @add_numbered(number)
     :offer(offer) => @offer(offer)
+    :unclear_offer => if @is_served() { already_served } else { how_to_offer }
     :why(cook) => explanation.why(@supper.table.pot, cook)
     :look => if @is_served() { @serving_page() } else { turn_screen.page(@supper.view(player)) }
     :cookbook => "{cookbook.page()}\n"
@@ -208,8 +213,6 @@ fn Game.add_numbered(edit self, number: Int) -> Text {
   if not (1 <= number <= choices.size) { return "Choose a number from 1 to {choices.size}.\n" }
   @add(choices[number - 1])
 }
-
-const already_served: Text = "This soup has been served.\n"
 
 fn Game.add(edit self, card: Ingredient) -> Text {
   if @is_served() { return already_served }
