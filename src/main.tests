@@ -44,3 +44,38 @@ test "the seed that's given at the end deals the same game again" with scenarios
     expect run_command("--seed {ending.trim_suffix(".\n")}", input: moves) == played
   })
 }
+
+const tally_of_seed_5: Text = """
+  Press Enter for the final tally, or ask why, as in "why magda".
+
+  Spoonfuls in all:
+    1.  Otto   25
+    2.  Bram   19 5/6
+    3.  Magda  13 2/3
+    4.  You    13 1/3
+    5.  Fenna  12 1/6
+
+  Otto wins, and carries the stone home.
+  To be dealt these cards again, use --seed 5.
+
+  """
+
+test "leaving after the last supper shows the tally" with scenarios {
+  with_tool(() => {
+    ending = each("\n", "quit\n", "q\n", "", "why bram\n", "offer\nturnip\n\n")
+    played = run_command("--seed 5 --suppers 1", input: "potato\ntomato\nbeans\n{ending}")
+    expect played.exit_code == 0 and played.stdout.ends_with(tally_of_seed_5)
+  })
+}
+
+test "leaving after an earlier supper names no winner" with scenarios {
+  with_tool(() => {
+    played = run_command("--seed 5 --suppers 2", input: "potato\ntomato\nbeans\nquit\n")
+    expect played.exit_code == 0 and played.stdout.ends_with("""
+      Press Enter for the next supper, or ask why, as in "why magda".
+      You leave the stone for the next traveler.
+      To be dealt these cards again, use --seed 5.
+
+      """)
+  })
+}
