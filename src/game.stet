@@ -37,6 +37,7 @@ const welcome: Text = """
 const unknown_line: Text = "I don't know that one. Type help for the commands.\n"
 const how_to_offer: Text = "Make an offer with two cards, as in \"offer basil for tomato\".\n"
 const already_served: Text = "This soup has been served.\n"
+const farewell: Text = "You leave the stone for the next traveler.\n"
 
 pub type Game {
   rng: random.Rng,
@@ -100,6 +101,11 @@ pub fn Game.respond(edit self, line: Str) -> Text {
   claim (@supper_number != old @supper_number) == (goes_on and not was_last)
   claim @is_over == (commands.parse(line) == :quit or (goes_on and was_last))
 
+  // Whichever line ends the game, it gets the final tally just if the last supper has been served.
+  claim if @is_over {
+    result == if was_served and was_last { "\n{serving.final_tally(@scores)}" } else { farewell }
+  }
+
   // Every line that doesn't end the game is answered with the prompt at the end.
   claim @is_over or result.ends_with(@prompt())
 
@@ -145,7 +151,7 @@ pub fn Game.respond(edit self, line: Str) -> Text {
     :help => commands.help
     :quit => {
       @is_over = true
-      "You leave the stone for the next traveler.\n"
+      farewell
     }
   }
 

@@ -79,3 +79,46 @@ test "leaving after an earlier supper names no winner" with scenarios {
       """)
   })
 }
+
+type FewSuppers = Int where 1 <= it <= 3
+
+// Neither these lines nor their replies bring the end of a game any nearer.
+table Aside | line: Str {
+  nothing   | ""
+  look      | "look\n"
+  why       | "why otto\n"
+  offer     | "offer\n"
+  unknown   | "turnip\n"
+}
+
+test "the tally is shown once if every supper was played, and never otherwise, however one leaves" (
+  seed: Int,
+  supper_count: FewSuppers,
+  aside: Aside,
+) with scenarios {
+  with_tool(() => {
+    options = "--seed={seed} --suppers {supper_count}"
+    seed_line = "To be dealt these cards again, use --seed {seed}.\n"
+    moves = "1\n1\n1\n\n".repeat(supper_count).lines().map(move => "{aside.line}{move}\n")
+
+    // The player leaves in place of one of these moves. The last is the line that asks for the
+    // tally.
+    for played in 0..moves.size {
+      is_finished = played == moves.size - 1
+      input = moves[..played].join("") + aside.line
+      ended = run_command(options, input)
+      expect ended.exit_code == 0 and ended.stdout.ends_with(seed_line)
+      expect ended.stdout.count("Spoonfuls in all:") == if is_finished { 1 } else { 0 }
+      verdicts = ended.stdout.count("the stone home") + ended.stdout.count("share the stone")
+      expect verdicts == if is_finished { 1 } else { 0 }
+
+      shown = ended.stdout.trim_suffix(seed_line)
+      farewell = if is_finished { "" } else { "You leave the stone for the next traveler.\n" }
+      last_lines: List<Text> = if is_finished { ["quit", " Q", ""] } else { ["quit", " Q"] }
+      for line in last_lines {
+        expect run_command(options, input: "{input}{line}\n\nquit\n")
+          == CommandResult { stdout: "{shown}{farewell}{seed_line}" }
+      }
+    }
+  })
+}
