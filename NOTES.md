@@ -1,7 +1,9 @@
 # Notes
 
 ## Open questions about the spec
-None.
+- **Does Ctrl-C count as leaving, in rule 9?** It's taken not to: a signal stops the program at once,
+  with no tally or seed, as does input or output that fails. The game could catch Ctrl-C, and treat
+  it as the end of the input.
 
 ## Rules that must always hold
 1. My share is my average contribution over all 120 orders in which the five of us might have joined.
@@ -13,6 +15,8 @@ None.
 7. The explanation at supper adds up to the shares that were really served.
 8. Every line that doesn't end the game is answered with a prompt at the end, and a refused line
    changes nothing.
+9. If I've played every supper, I see the final tally exactly once, however I leave. If I haven't, I
+   see none.
 
 ## Other rules
 - A share may be negative, and comes off that cook's score.
@@ -37,4 +41,5 @@ None.
 - A line may be of any length.
 - A line whose first word is `offer`, and that isn't `offer CARD for CARD`, is shown an example. Once
   the soup is served, it's told so instead. Water counts as a card here, and combines with nothing.
-- The end of the input leaves the game, with exit code 0.
+- Once the last supper is served, `quit`, `q` and the end of the input print just what an empty line
+  does. Any earlier, `quit` says goodbye and the end of the input doesn't. The exit code is 0.

@@ -149,13 +149,19 @@ pub fn Game.respond(edit self, line: Str) -> Text {
     :look => if @is_served() { @serving_page() } else { turn_screen.page(@supper.view(player)) }
     :cookbook => "{cookbook.page()}\n"
     :help => commands.help
-    :quit => {
-      @is_over = true
-      farewell
-    }
+    :quit => @leave(farewell)
   }
 
   reply + @prompt()
+}
+
+// Ends the game, and returns the final tally if every supper has been played, or else `if_early`.
+pub fn Game.leave(edit self, if_early: Str = "") -> Text {
+  require not @is_over
+
+  @is_over = true
+  is_finished = @supper_number == @supper_count and @is_served()
+  if is_finished { "\n{serving.final_tally(@scores)}" } else { if_early }
 }
 
 // The card that a line names or gives the number of.
@@ -326,6 +332,8 @@ fn Game.serving_page(self) -> Text {
 }
 
 fn Game.next_supper(edit self) -> Text {
+  require @is_served(), not @is_over
+
   // The game ends after its last supper. Any other is followed by one that the next seat leads, and
   // at which its liars are remembered.
   claim if old @supper_number == @supper_count {
@@ -336,10 +344,7 @@ fn Game.next_supper(edit self) -> Text {
       and @supper.table.earlier_liars == promises.liars((old @supper).table)
   }
 
-  if @supper_number == @supper_count {
-    @is_over = true
-    return "\n{serving.final_tally(@scores)}"
-  }
+  if @supper_number == @supper_count { return @leave() }
 
   // Playing last is an advantage, so the first turn moves round the table.
   @supper = Supper.deal(edit @rng, @supper_number % 5, promises.liars(@supper.table))

@@ -14,8 +14,10 @@ fn play(seed: Int, supper_count: SupperCount) {
   var session = Game.new(seed, supper_count), input = io.stdin()
   io.write_stdout(session.begin())
   while not session.is_over {
-    line = input.read_line() else break
-    io.write_stdout(session.respond(line.utf8_lossy()))
+    io.write_stdout(match input.read_line() {
+      some(line) => session.respond(line.utf8_lossy())
+      none => session.leave()
+    })
   }
 
   io.write_stdout("To be dealt these cards again, use --seed {seed}.\n")

@@ -26,6 +26,7 @@ pub fn replies_hide_other_pantries(edit a: Game, edit b: Game, line: Str) -> Pro
     unfold Game.respond
     unfold Game.add
     unfold Game.add_numbered
+    unfold Game.leave
     unfold Game.next_supper
     unfold Game.offer
   }
