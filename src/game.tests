@@ -433,3 +433,15 @@ test "a player who breaks a promise is told so, and that the next isn't believed
   replies = offers.map(offer => game.respond("offer {offer}"))
   expect replies.count(reply => reply.contains("After last time, nobody believes you.")) == 1
 }
+
+test "a loss of less than a twentieth is told as a fraction" {
+  var game = Game.new(1916, 1)
+  for line in ["celery", "potato"] { _ = game.respond(line) }
+  expect game.respond("tomato").starts_with("""
+
+    You add tomato. Your share: +3.2.
+    Magda adds cream. Your share: -1/30.
+    Otto adds onion.
+
+    """)
+}

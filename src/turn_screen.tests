@@ -84,3 +84,25 @@ test "the shares, previews and notes are right for any pot" (
     }
   }
 }
+
+// The table after these cards went in, one for each turn.
+fn table_of(first_cook: Seat, turns: [Ingredient]) -> Table {
+  pot = List.filled_by(turns.size, at => Gift {
+    cook: (first_cook + at) % 5,
+    ingredient: turns[at],
+  })
+
+  Table { first_cook, pot }
+}
+
+fn preview_of_cream(table: Table) -> Text {
+  rows_below(page(View { cook: 0, pantry: [:cream], table }), "Your pantry")[1][3]
+}
+
+test "a change of less than a twentieth is previewed as a fraction" {
+  loss = table_of(3, [:lemon, :cream, :fish, :tomato, :tomato, :tomato, :cream])
+  expect preview_of_cream(loss) == "-1/30"
+
+  gain = table_of(2, [:lemon, :lemon, :cream, :tomato, :cream, :cream, :lemon, :cream])
+  expect preview_of_cream(gain) == "+1/60"
+}
