@@ -1,5 +1,5 @@
 import ./promises { Offer }
-import ./reading { is_rounded, unwrapped }
+import ./reading { is_change, unwrapped }
 import ./recipes { Ingredient }
 
 // The player goes first, and these go in, one for each turn.
@@ -81,6 +81,6 @@ test "any turn names just the blends that it completes, and any change in the pl
     change = pot.share(gifts[..=at], 0) - pot.share(gifts[..at], 0)
     (_, effect) = story.cut_text("Your share: ")
     expect (effect is none) == (change == 0)
-    if effect is some(rest) { expect is_rounded(rest.cut(' ').0.trim_suffix("."), change) }
+    if effect is some(rest) { expect is_change(rest.cut(' ').0.trim_suffix("."), change) }
   }
 }

@@ -43,5 +43,14 @@ pub fn is_rounded(amount: Str, exact: Int) -> Bool {
   (12 * tenths - exact).abs() <= 6
 }
 
+// Whether an amount shows a change of this many 120ths. It has the change's sign, and is the
+// nearest tenth unless that's zero. Then it's exact.
+pub fn is_change(amount: Str, change: Int) -> Bool {
+  if change == 0 { return amount == "0.0" }
+  size = amount.strip_prefix(if change > 0 { "+" } else { "-" }) else return false
+  if change.abs() >= 6 { return size.contains(".") and is_rounded(amount, change) }
+  size.starts_with("1/") and in_120ths(size) == change.abs()
+}
+
 // The text with its wrapping undone.
 pub fn unwrapped(screen: Str) -> Text { screen.words().list().join(" ") }

@@ -1,5 +1,6 @@
+import ./narration
 import ./promises { Offer, Promise }
-import ./reading { cook_names, is_rounded, rows_below }
+import ./reading { cook_names, is_change, is_rounded, rows_below, unwrapped }
 
 test "each card shows what it would do to the soup and to the player's share" {
   gifts: List<Gift> = [Gift { cook: 3, ingredient: :onion }, Gift { cook: 4, ingredient: :cream }]
@@ -72,7 +73,7 @@ test "the shares, previews and notes are right for any pot" (
       after = gifts + [Gift { cook: 0, ingredient: card }]
       expect rows[at][1] == card.name
       expect rows[at][2].to_int() == pot.worth(after) - pot.worth(gifts)
-      expect is_rounded(rows[at][3], pot.share(after, 0) - pot.share(gifts, 0))
+      expect is_change(rows[at][3], pot.share(after, 0) - pot.share(gifts, 0))
 
       note = rows[at].get(4) else ""
       is_repeat = turns[..size].has(card)
@@ -105,4 +106,29 @@ test "a change of less than a twentieth is previewed as a fraction" {
 
   gain = table_of(2, [:lemon, :lemon, :cream, :tomato, :cream, :cream, :lemon, :cream])
   expect preview_of_cream(gain) == "+1/60"
+}
+
+// Drawn pots seldom change a share by so little. It's commonest where cream's two clashes all but
+// cancel its worth, so this tries every such pot of seven cards.
+test "a change near zero is previewed and told as zero only if it is zero" {
+  clashing: List<Ingredient> = [:cream, :lemon, :tomato]
+  var tried = Set<Int>()
+  for own_card in clashing + [:fish] {
+    for number in 0..3.pow(6) {
+      var turns = List.filled_by(6, at => clashing[number / 3.pow(at) % 3])
+      turns.insert(2, own_card)
+      before = table_of(3, turns)
+      after = table_of(3, turns + [:cream])
+      change = pot.share(after.pot, 0) - pot.share(before.pot, 0)
+      if change.abs() > 12 { continue }
+
+      tried.add(change)
+      preview = preview_of_cream(before)
+      expect is_change(preview, change)
+      (_, effect) = unwrapped(narration.turns_since(after, 7)).cut_text("Your share: ")
+      expect if change == 0 { effect is none } else { effect == "{preview}." }
+    }
+  }
+
+  expect tried.keys().sorted() == [-8, -4, 0, 2, 12]
 }
