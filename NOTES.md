@@ -17,6 +17,7 @@
    changes nothing.
 9. If I've played every supper, I see the final tally exactly once, however I leave. If I haven't, I
    see none.
+10. A change to my share is shown as zero only when it's exactly zero.
 
 ## Other rules
 - A share may be negative, and comes off that cook's score.
@@ -26,6 +27,8 @@
 - The player goes first at the first supper, and the first turn then moves one seat each supper.
 - Each supper's shares and the final tally are shown as exact fractions. Previews and running scores
   are rounded to a tenth for show, and the rounding never affects a score.
+- A change to the player's share that isn't zero, but would round to 0.0, is shown as an exact
+  fraction with its sign, such as `-1/30`, both in what's told of a turn and in the pantry.
 - For each of the player's cards that others added too, supper says what that cost or gained the
   player: the change in their whole share, had the others left that card out.
 - Cooks whose exact totals are equal share a place, and may share the win.

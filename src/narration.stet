@@ -5,7 +5,7 @@ import ./recipes { Blend }
 import ./shapley { everybody }
 import ./supper { Table }
 import ./villagers { Villager, name, player, villager_at }
-import ./words { listed, paragraph, rounded, signed, with_plus }
+import ./words { listed, paragraph, signed, signed_change }
 
 // Tells of each gift in the pot, from the one at `first` on.
 pub fn turns_since(table: Table, first: Size) -> Text {
@@ -33,7 +33,7 @@ fn last_turn(table: Table) -> Text {
   }
 
   change = pot.share(table.pot, player) - pot.share(before.pot, player)
-  effect = if change == 0 { "" } else { "Your share: {with_plus(rounded(change), change)}." }
+  effect = if change == 0 { "" } else { "Your share: {signed_change(change)}." }
   quotes = speech(before, gift, blends, change).map(line => "    \"{line}\"\n")
   with_effect(story, effect) + quotes.join("")
 }

@@ -6,7 +6,7 @@ import ./recipes { Blend, Ingredient }
 import ./shapley { Seat, everybody }
 import ./supper { Table, View, turns_each }
 import ./villagers { name, player }
-import ./words { indented, rounded, signed, with_plus }
+import ./words { indented, rounded, signed, signed_change }
 
 pub fn page(view: View) -> Text {
   "{pot_so_far(view.table.pot)}{open_promises(view.table)}\n{pantry(view)}"
@@ -56,7 +56,7 @@ fn pantry(view: View) -> Text {
       "{at + 1}",
       if held > 1 { "{card.name} x{held}" } else { card.name },
       signed(pot.worth(after) - pot.worth(gifts)),
-      with_plus(rounded(share_change), share_change),
+      signed_change(share_change),
       notes(view, card).join(", "),
     ])
   }

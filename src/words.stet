@@ -4,7 +4,7 @@ import ./shapley { order_count }
 
 pub fn signed(number: Int) -> Text { with_plus("{number}", number) }
 
-pub fn with_plus(text: Str, number: Int) -> Text {
+fn with_plus(text: Str, number: Int) -> Text {
   if number > 0 { "+{text}" } else { text }
 }
 
@@ -24,6 +24,12 @@ pub fn exact(share: Int) -> Text {
   common = rest.gcd(order_count)
   fraction = "{rest / common}/{order_count / common}"
   if whole == 0 { "{sign}{fraction}" } else { "{sign}{whole} {fraction}" }
+}
+
+// A change in a share, with its sign. It's rounded, unless that would make it look like no change.
+pub fn signed_change(change: Int) -> Text {
+  is_rounded_away = change != 0 and rounded(change) == "0.0"
+  with_plus(if is_rounded_away { exact(change) } else { rounded(change) }, change)
 }
 
 // Joins words as in "onion, carrot and celery".

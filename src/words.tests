@@ -1,4 +1,4 @@
-import ./reading { is_rounded }
+import ./reading { is_change, is_rounded }
 
 expect [signed(3), signed(0), signed(-3)] == ["+3", "0", "-3"]
 
@@ -29,4 +29,18 @@ test "an exact share reads back as the same amount" (share: i32) {
 
 test "a rounded share is the nearest tenth, however large" (share: i32) {
   expect is_rounded(rounded(share), share)
+}
+
+test signed_change {
+  0  => "0.0"
+  2  => "+1/60"
+  -4 => "-1/30"
+  5  => "+1/24"
+  6  => "+0.1"
+  -6 => "-0.1"
+}
+
+test "a change is shown as zero only if it is zero, however small or large" (large: i32) {
+  expect is_change(signed_change(large), large)
+  for small in -240..=240 { expect is_change(signed_change(small), small) }
 }
