@@ -445,3 +445,54 @@ test "a loss of less than a twentieth is told as a fraction" {
 
     """)
 }
+
+// Plays the supper whose opening is given, and expects each screen to be made of just its parts.
+// Those have their own tests, and aren't told which supper it is. Returns what the next line gets.
+fn Game.check_supper(edit self, opening: Str, number: Int, count: Int, picks: Picks) -> Text {
+  var screen = "{opening}", start = "\n===== Supper {number} of {count} =====\n", told = 0
+  var totals = copy @scores
+  for pick in picks {
+    story = narration.turns_since(@supper.table, told)
+    page = turn_screen.page(@supper.view(player)) + turn_prompt
+    expect screen == "{start}{story}\n{page}" and @respond("look") == page
+    start = "\n"
+    told = @supper.table.pot.size
+    screen = @play(pick)
+  }
+
+  gifts = @supper.table.pot
+  for cook in 0..5 { totals[cook] += pot.share(gifts, cook) }
+  story = narration.turns_since(@supper.table, told)
+  prompt = if number < count { supper_prompt } else { tally_prompt }
+  page = "{explanation.page(gifts)}\n{serving.bowls(gifts, totals)}{prompt}"
+  expect screen == "\n{story}\n----- Supper is served -----\n{page}" and @respond("look") == page
+
+  next = @respond("")
+  expect (next == "\n{serving.final_tally(totals)}") == (number == count)
+  next
+}
+
+test "each supper of a long game is numbered and told, with nothing added or left out" (
+  seed: Int,
+  picks: Picks,
+) {
+  var game = Game.new(seed, 12)
+  var screen = "{game.begin().trim_prefix(welcome)}"
+  for number in 1..=12 { screen = game.check_supper(screen, number, 12, picks) }
+}
+
+test "so is any supper of a game that's too long to play through" (
+  seed: Int,
+  picks: Picks,
+  earlier: u32,
+  later: u32,
+  scores: [i32; 5],
+) {
+  number = Int(earlier) + 2
+  var game = Game.new(seed, number + later)
+  game.finish_supper("1")
+  game.supper_number = number - 1
+  for cook in 0..5 { game.scores[cook] = scores[cook] }
+  opening = game.respond("")
+  _ = game.check_supper(opening, number, number + later, picks)
+}

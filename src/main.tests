@@ -122,3 +122,29 @@ test "the tally is shown once if every supper was played, and never otherwise, h
     }
   })
 }
+
+test "a game of six suppers numbers each, and prints the game's replies and no more"
+    with scenarios {
+  with_tool(() => {
+    moves = "pass\npass\npass\n\n".repeat(6)
+    printed = run_command("--seed 5 --suppers 6", input: moves).stdout
+    expect printed.lines().filter(line => line.contains("====")).map(line => "{line}")
+      == List.filled_by(6, at => "===== Supper {at + 1} of 6 =====")
+
+    var session = Game.new(5, 6)
+    var replies = session.begin()
+    for move in moves.lines() { replies.add(session.respond(move)) }
+    expect printed == "{replies}To be dealt these cards again, use --seed 5.\n"
+    expect replies.ends_with("""
+      Spoonfuls in all:
+        1.  Bram   118 5/6
+        2.  Magda  104 1/3
+        3.  Fenna  98
+        4.  Otto   87 5/6
+        5.  You    0
+
+      Bram wins, and carries the stone home.
+
+      """)
+  })
+}

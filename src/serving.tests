@@ -1,4 +1,5 @@
-import ./reading { cook_names, rows_below }
+import arrays
+import ./reading { cook_names, in_120ths, is_rounded, rows_below }
 
 test "the bowls are exact, and a debt is named" {
   gifts: List<Gift> = [
@@ -48,5 +49,21 @@ test "the winners are just the cooks whom nobody beat" (scores: [Score; 5]) {
     ahead = scores.count(score => score > scores[cook])
     expect rows.filter(row => row[1] == cook_name).map(row => row[0]) == ["{ahead + 1}."]
     expect verdict.contains(cook_name) == (ahead == 0)
+  }
+}
+
+test "the bowls and the tally show scores of any size, and nothing more" (
+  gifts: [Gift; 15],
+  drawn: [i32; 5],
+) {
+  scores: Scores = arrays.map(drawn, score => Int(score))
+  served = bowls(gifts, scores)
+  tally = final_tally(scores)
+  expect served.lines().size == 7 and tally.lines().size == 8
+  for cook, name in cook_names {
+    row = rows_below(served, "The bowls")[cook + 1]
+    expect row[0] == name and is_rounded(row[1], scores[cook])
+    ranked = rows_below(tally, "Spoonfuls in all").filter(place => place[1] == name)
+    expect ranked.map(place => in_120ths(place[2])) == [scores[cook]]
   }
 }

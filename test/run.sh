@@ -33,5 +33,17 @@ grep -q 'You add water' wide
 # A very long game still ends, and every line fits a terminal.
 awk 'BEGIN { for (i = 0; i < 2000; i++) printf "%d\n1\n1\nwhy bram\n\n", i % 2 + 1 }' |
   "$PROGRAM" --seed 1 --suppers 2000 > long
-grep -q 'Spoonfuls in all' long
+[ "$(grep -c 'Spoonfuls in all' long)" = 1 ]
 awk 'length > 80 { print "too wide: " $0; bad = 1 } END { exit bad }' long
+
+# Each of its suppers is numbered, has fifteen turns told and is served, in that order.
+awk 'BEGIN {
+  for (i = 1; i <= 2000; i++) {
+    print "===== Supper " i " of 2000 ====="
+    for (turn = 0; turn < 15; turn++) print (i - 1 + turn) % 5
+    print "----- Supper is served -----"
+  }
+}' > expected
+awk 'BEGIN { split("You Magda Otto Fenna Bram", names); for (at in names) seat[names[at]] = at - 1 }
+  /====|----/ { print }
+  /^[A-Z][a-z]+ adds? / { print seat[$1] }' long | cmp - expected
