@@ -1,5 +1,5 @@
 // A whole game. It takes the player's lines and returns what to print, and uses no ports.
-part honesty, secrecy
+part honesty, numbering, secrecy
 
 import random
 import ./commands
@@ -50,6 +50,9 @@ pub type Game {
   // The game only waits on the player's turn, so the player can never move for a villager.
   claim is_waiting(@supper)
   claim otto_is_honest(@supper)
+
+  // No supper is numbered beyond the last.
+  claim @supper_number <= @supper_count
 
 spec fn is_waiting(supper: Supper) -> Bool {
   supper.table.next_cook() is none or supper.table.next_cook() == player
@@ -107,7 +110,7 @@ pub fn Game.respond(edit self, line: Str) -> Text {
   }
 
   // Every line that doesn't end the game is answered with the prompt at the end.
-  claim @is_over or result.ends_with(@prompt())
+  claim @is_over or ends_with_prompt(result, @prompt())
 
   // A line that's refused changes nothing.
   claim @is_over or goes_on or is_allowed_move(line, seen) or identical(self, old self)
@@ -173,14 +176,23 @@ spec fn card_asked_for(line: Str, view: View) -> Ingredient? {
   }
 }
 
-// Whether a line asks for a card that the cook can add now, or a promise that they can make.
+// Whether a line asks for a card that the cook can add now, or a promise that they can make. This
+// and the next are opaque because they'd only slow down the proofs that compare two games.
 spec fn is_allowed_move(line: Str, view: View) -> Bool {
+  opaque
+
   if view.table.next_cook() is none { return false }
   if commands.parse(line) is some(:offer(offer)) {
     return promises.refusal(view.table, view.cook, offer) is none
   }
 
   card_asked_for(line, view) is some(card) and view.choices().has(card)
+}
+
+spec fn ends_with_prompt(reply: Str, prompt: Str) -> Bool {
+  opaque
+
+  reply.ends_with(prompt)
 }
 
 spec fn is_start_of(earlier: [Gift], later: [Gift]) -> Bool {
