@@ -18,6 +18,7 @@
 9. If I've played every supper, I see the final tally exactly once, however I leave. If I haven't, I
    see none.
 10. A change to my share is shown as zero only when it's exactly zero.
+11. Every supper is numbered and told rightly, however long the game is.
 
 ## Other rules
 - A share may be negative, and comes off that cook's score.

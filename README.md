@@ -22,10 +22,11 @@ yours. Otto and Fenna hint at partnerships, but only Otto always keeps his word.
 | `potato` or `1` | add that card |
 | `pass` | add water, which changes nothing |
 | `offer basil for tomato` | promise basil on your next turn if anyone adds tomato. You may bluff |
+| `offer` | see how to make an offer |
 | `why`, `why otto` | see how a share is worked out |
 | `look`, `cookbook`, `help` | see the table again, the flavors, or the commands |
 | an empty line | go on after a supper |
-| `quit` | leave |
+| `quit`, `q` | leave, with the final tally if you've played every supper |
 
 ## What's proved
 For every pot:
@@ -62,11 +63,19 @@ For every line that's typed in a game:
 - Turns go round the table, and the soup is served just when every cook has had three.
 - Only an empty line goes on from a served soup. The game ends when you go on from its last supper
   or quit, and at no other line.
+- The line that ends the game gets the final tally if the last supper has been served, and only a
+  goodbye if it hasn't.
+- Every other line's reply ends with the prompt. Such a line changes nothing, unless it adds a card
+  that you can add, makes a promise that's allowed or goes on from a served soup.
 - Each later supper is led by the next seat, and remembers the liars of the one before.
+- However long the game is, each supper's heading has its own number and the game's length. Nothing
+  else in a reply depends on those two numbers, except on whether it's the last supper. So the same
+  table, pantry and scores are told in the same words at supper 6,000 as at supper 2.
 
-These stop at the text: reading a line as a command, and printing the right names and numbers, are
-only tested. So is main.stet, which passes the lines and replies on, and prints the seed once you've
-left. Apart from the computer cooks' moves, they say nothing of a line that ends in a panic.
+These stop at the text: reading a line as a command, and what the prompt, the tally and the other
+screens say, are only tested. So is main.stet, which passes the lines and replies on, ends the game
+when the input ends, and prints the seed once you've left. Apart from the computer cooks' moves,
+they say nothing of a line that ends in a panic.
 
 ## What's only tested
 - That a soup is worth what the printed cookbook says, and that the deal is fair.
@@ -75,6 +84,11 @@ left. Apart from the computer cooks' moves, they say nothing of a line that ends
   it, that `why` explains the cook who's named, and that the table of credits, the bowls and the
   final tally add up to each cook's shares. They also check the previews, what's told of each turn,
   the remarks at supper and who's named as the winner.
+- That a broken offer is shown an example, and that a change to your share is shown as zero only
+  when it is zero.
+- That you see the tally once if you've played every supper, and otherwise never, whether you leave
+  by an empty line, `quit` or ending the input.
+- That the screens of a long game have all their parts and no others, with scores of any size.
 - Which promises are allowed, and that the villagers disbelieve those who are listed as liars.
 - Which card and promise a computer cook prefers. Real games check that Otto and Fenna hint, that
   Fenna sometimes breaks her word, and that Magda copies.
@@ -86,4 +100,5 @@ The shares are also compared with a slow model that walks through the 120 orders
 In src/, recipes.stet values a soup, shapley.stet and pot.stet divide it, supper.stet and
 promises.stet hold the rules of play, and villagers.stet has the computer cooks. game.stet turns
 each line into a reply, and only main.stet reads or prints. secrecy.stet proves that the replies
-hide the other pantries, and honesty.stet that Otto keeps his word.
+hide the other pantries, numbering.stet that late suppers are told as early ones are, and
+honesty.stet that Otto keeps his word.
