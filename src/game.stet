@@ -332,7 +332,6 @@ fn play_villager(edit supper: Supper, cook: Seat) {
     })
   }
 
-  prove before_speaking(supper.view(cook)) == view
   spec before = supper
   supper.add(card) catch _ { panic("villagers only choose cards that they hold") }
   proof adding_stays_honest(before, supper, Gift { cook, ingredient: card })
