@@ -68,9 +68,9 @@ For every line that's typed in a game:
 - Every other line's reply ends with the prompt. Such a line changes nothing, unless it adds a card
   that you can add, makes a promise that's allowed or goes on from a served soup.
 - Each later supper is led by the next seat, and remembers the liars of the one before.
-- However long the game is, each supper's heading has its own number and the game's length. Nothing
-  else in a reply depends on those two numbers, except on whether it's the last supper. So the same
-  table, pantry and scores are told in the same words at supper 6,000 as at supper 2.
+- However long the game is, each supper's heading has its own number and the game's length. Apart
+  from that heading, and the last supper's leading to the tally, the same table, pantry and scores
+  are told in the same words at supper 6,000 as at supper 2.
 
 These stop at the text: reading a line as a command, and what the prompt, the tally and the other
 screens say, are only tested. So is main.stet, which passes the lines and replies on, ends the game
