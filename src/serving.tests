@@ -1,4 +1,3 @@
-import arrays
 import ./reading { cook_names, in_120ths, is_rounded, rows_below }
 
 test "the bowls are exact, and a debt is named" {
@@ -56,7 +55,7 @@ test "the bowls and the tally show scores of any size, and nothing more" (
   gifts: [Gift; 15],
   drawn: [i32; 5],
 ) {
-  scores: Scores = arrays.map(drawn, score => Int(score))
+  scores: Scores = [drawn[0], drawn[1], drawn[2], drawn[3], drawn[4]]
   served = bowls(gifts, scores)
   tally = final_tally(scores)
   expect served.lines().size == 7 and tally.lines().size == 8
