@@ -9,12 +9,13 @@ pub const player: Seat = 0
 
 // The villagers sit in this order after the player. `envy` is how much of their own share they'd
 // give up to cut the player's, as a percentage of the cut. One who `copies` duplicates the player's
-// best gift whenever that costs nothing, even with a better card in hand.
-pub table Villager | title: Str | envy: Int | copies: Bool | talk: Talk {
-  magda            | "Magda"    | 25        | true         | :silent
-  otto             | "Otto"     | 0         | false        | :honest
-  fenna            | "Fenna"    | 10        | false        | :sly
-  bram             | "Bram"     | 50        | false        | :silent
+// best gift whenever that costs nothing, even with a better card in hand. One who `begrudges` won't
+// swap if that would leave the player with a better card.
+pub table Villager | title: Str | envy: Int | copies: Bool | begrudges: Bool | talk: Talk {
+  magda            | "Magda"    | 25        | true         | false           | :silent
+  otto             | "Otto"     | 0         | false        | false           | :honest
+  fenna            | "Fenna"    | 10        | false        | false           | :sly
+  bram             | "Bram"     | 50        | false        | true            | :silent
 }
 
 // An honest cook keeps every promise. A sly one bluffs, and keeps a promise only if it pays.
@@ -169,4 +170,27 @@ fn best_offer(cook: Seat, gifts: [Gift], offers: [Offer], is_kept: Bool) -> Offe
   }
 
   best
+}
+
+// Whether a villager could part with a card. This is all that their pantry has to do with a swap.
+pub fn can_spare(view: View, card: Ingredient) -> Bool {
+  require view.cook != player
+
+  is_promised = promises.open_promises(view.table)
+    .any(promise => promise.cook == view.cook and promise.offer.gives == card)
+  kept_back = if villager_at(view.cook).talk == :honest and is_promised { 1 } else { 0 }
+  view.table.turns_left(view.cook) > 0 and view.pantry.count(held => held == card) > kept_back
+}
+
+// Whether a villager who can spare their `own` card would take the player's `offered` one for it.
+pub fn would_take(gifts: [Gift], cook: Seat, offered: Ingredient, own: Ingredient) -> Bool {
+  require cook != player
+
+  is_better_card(gifts, cook, offered, than: own)
+    and not (villager_at(cook).begrudges and is_better_card(gifts, player, own, than: offered))
+}
+
+fn is_better_card(gifts: [Gift], cook: Seat, card: Ingredient, than: Ingredient) -> Bool {
+  pot.share(gifts + [Gift { cook, ingredient: card }], cook)
+    > pot.share(gifts + [Gift { cook, ingredient: than }], cook)
 }

@@ -112,3 +112,51 @@ test "a villager counts on a promise that's due, if it's someone else's" {
   view.table.promises.push(Promise { cook: speaker, offer: basil_for_tomato, made_at: 0 })
   expect choose_card(view) == expected
 }
+
+test "a villager can spare a card that they hold, while they have a turn left" {
+  villager = each(Villager.all)
+  for turns_taken in 0..=3 {
+    pairs: List<(Seat, Ingredient)> = List.filled(turns_taken, (Int(villager) + 1, :water))
+    view = view_for(villager, [:basil], pairs)
+    expect can_spare(view, :basil) == (turns_taken < 3)
+    expect not can_spare(view, :leek)
+  }
+}
+
+// The view of a villager after this speaker has promised basil for tomato.
+fn after_promise(take view: View, speaker: Seat) -> View {
+  view.table.promises.push(Promise { cook: speaker, offer: basil_for_tomato, made_at: 0 })
+  view
+}
+
+test "Otto keeps back one copy of a card that he's promised, and Fenna doesn't" {
+  pairs: List<(Seat, Ingredient)> = [(4, each(Ingredient.onion, Ingredient.tomato))]
+  otto = after_promise(view_for(:otto, [:basil, :fish], pairs), 2)
+  expect not can_spare(otto, :basil) and can_spare(otto, :fish)
+  expect can_spare(after_promise(view_for(:otto, [:basil, :basil], pairs), 2), :basil)
+  expect can_spare(after_promise(view_for(:fenna, [:basil], pairs), 3), :basil)
+}
+
+test "Otto keeps nothing back for a promise that he's kept, or for someone else's" {
+  expect can_spare(after_promise(view_for(:otto, [:basil], [(2, :basil)]), 2), :basil)
+  expect can_spare(after_promise(view_for(:otto, [:basil], []), each(0, 3)), :basil)
+}
+
+test "a villager takes a card that would earn them more in this pot, and not one that ties" {
+  cook = each(1..4)
+  expect would_take([], cook, offered: :bacon, own: :basil)
+  expect not would_take([], cook, offered: :basil, own: :bacon)
+  expect not would_take([], cook, offered: each(Ingredient.fish, Ingredient.bacon), own: :bacon)
+
+  // With half of the summer broth, basil earns 6.
+  expect would_take(gifts_of([(0, :tomato)]), cook, offered: :basil, own: :carrot)
+}
+
+test "only Bram refuses a swap because it would help the player" {
+  // The tomato is the player's, so basil would earn them all 10. Bacon would earn anyone 7.
+  cook = each(1..5)
+  expect would_take(gifts_of([(0, :tomato)]), cook, offered: :bacon, own: :basil) == (cook != 4)
+
+  // Chili or a second potato would each earn the player 3, but a second potato earns its cook 2.
+  expect would_take(gifts_of([(cook, :potato)]), cook, offered: :chili, own: :potato)
+}
