@@ -10,6 +10,8 @@ pub type Command =
   | add_numbered(Int)
   | offer(Offer)
   | unclear_offer
+  | ask_for(Ingredient)
+  | unclear_swap
   | why(Seat)
   | look
   | cookbook
@@ -41,6 +43,8 @@ pub fn parse(line: Str) -> Command? {
       }
     }
     ["offer", ..] => :unclear_offer
+    ["swap", "for", card] => :ask_for(card_named(card) else return :unclear_swap)
+    ["swap", ..] => :unclear_swap
     ["why"] => :why(player)
     ["why", cook] => :why(try seat_named(cook))
     ["look"] => :look
@@ -53,6 +57,12 @@ pub fn parse(line: Str) -> Command? {
     }
     else => none
   }
+}
+
+// Water comes from the well, so there's no card of it to swap.
+fn card_named(word: Str) -> Ingredient? {
+  card = try Ingredient.from_name(word)
+  if card == :water { none } else { card }
 }
 
 test "a card is named or numbered, in any case and spacing" {
@@ -73,6 +83,13 @@ test "an offer names two cards" {
   expect parse("offer basil for tomato") == :offer(Offer { gives: :basil, wants: :tomato })
   expect parse(each("offer", "offer basil", "offer basil for turnip")) == :unclear_offer
   expect parse(each("offers", "add offer", "basil for tomato")) is none
+}
+
+test "asking for a swap names one card, which isn't water" {
+  expect parse(each("swap for basil", "  SWAP\tFor  Basil ")) == :ask_for(:basil)
+  expect parse(each("swap", "swap for", "swap for water", "swap for 1", "swap for leek leek"))
+    == :unclear_swap
+  expect parse(each("swaps", "add swap", "for basil")) is none
 }
 
 test "quit has a short form" { expect parse(each("quit", "Q")) == :quit }

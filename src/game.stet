@@ -12,6 +12,7 @@ import ./recipes { Ingredient }
 import ./serving { Scores }
 import ./shapley { Seat }
 import ./supper { Supper, Table, View, everyone_gets_three_turns }
+import ./swaps { Bargain }
 import ./turn_screen
 import ./villagers { player }
 
@@ -36,6 +37,10 @@ const welcome: Text = """
 
 const unknown_line: Text = "I don't know that one. Type help for the commands.\n"
 const how_to_offer: Text = "Make an offer with two cards, as in \"offer basil for tomato\".\n"
+
+const how_to_swap: Text =
+  "Ask with \"swap for basil\", and then agree with \"swap beans with otto\".\n"
+
 const already_served: Text = "This soup has been served.\n"
 const farewell: Text = "You leave the stone for the next traveler.\n"
 
@@ -113,7 +118,8 @@ pub fn Game.respond(edit self, line: Str) -> Text {
   claim @is_over or ends_with_prompt(result, @prompt())
 
   // A line that's refused changes nothing.
-  claim @is_over or goes_on or is_allowed_move(line, seen) or identical(self, old self)
+  spec bargain = (old @supper).bargain
+  claim @is_over or goes_on or is_allowed_move(line, seen, bargain) or identical(self, old self)
 
   // `why` explains the share of the cook who's named, in this pot.
   claim if commands.parse(line) is some(:why(cook)) {
@@ -148,8 +154,10 @@ pub fn Game.respond(edit self, line: Str) -> Text {
     :add_numbered(number) => @add_numbered(number)
     :offer(offer) => @offer(offer)
     :unclear_offer => if @is_served() { already_served } else { how_to_offer }
+    :ask_for(card) => @ask_for(card)
+    :unclear_swap => if @is_served() { already_served } else { how_to_swap }
     :why(cook) => explanation.why(@supper.table.pot, cook)
-    :look => if @is_served() { @serving_page() } else { turn_screen.page(@supper.view(player)) }
+    :look => if @is_served() { @serving_page() } else { @turn_page() }
     :cookbook => "{cookbook.page()}\n"
     :help => commands.help
     :quit => @leave(farewell)
@@ -176,17 +184,17 @@ spec fn card_asked_for(line: Str, view: View) -> Ingredient? {
   }
 }
 
-// Whether a line asks for a card that the cook can add now, or a promise that they can make. This
-// and the next are opaque because they'd only slow down the proofs that compare two games.
-spec fn is_allowed_move(line: Str, view: View) -> Bool {
+// Whether a line is a move that the player can make now: a card, a promise or a part of a swap.
+// This and the next are opaque because they'd only slow down the proofs that compare two games.
+spec fn is_allowed_move(line: Str, view: View, bargain: Bargain) -> Bool {
   opaque
 
   if view.table.next_cook() is none { return false }
-  if commands.parse(line) is some(:offer(offer)) {
-    return promises.refusal(view.table, view.cook, offer) is none
+  match commands.parse(line) {
+    some(:offer(offer)) => promises.refusal(view.table, view.cook, offer) is none
+    some(:ask_for(_)) => bargain == :unasked and promises.is_believed(view.table, view.cook)
+    else => card_asked_for(line, view) is some(card) and view.choices().has(card)
   }
-
-  card_asked_for(line, view) is some(card) and view.choices().has(card)
 }
 
 spec fn ends_with_prompt(reply: Str, prompt: Str) -> Bool {
@@ -263,6 +271,19 @@ fn Game.offer(edit self, offer: Offer) -> Text {
   is_believed = promises.is_believed(@supper.table, player)
   reaction = if is_believed { "Ears prick up." } else { "After last time, nobody believes you." }
   "You promise {offer.gives.name} if anyone adds {offer.wants.name}. {reaction}\n"
+}
+
+fn Game.ask_for(edit self, card: Ingredient) -> Text {
+  if @is_served() { return already_served }
+  answer = @supper.ask_for(card) catch reason { return "{reason.message}\n" }
+  turn_screen.answer_text(@supper.view(player), answer)
+}
+
+// What `look` shows on the player's turn.
+fn Game.turn_page(self) -> Text {
+  view = @supper.view(player)
+  :answered(answer) = @supper.bargain else return turn_screen.page(view)
+  "{turn_screen.page(view)}\n{turn_screen.answer_text(view, answer)}"
 }
 
 fn Game.supper_opening(self) -> Text {

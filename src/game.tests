@@ -496,3 +496,88 @@ test "so is any supper of a game that's too long to play through" (
   opening = game.respond("")
   _ = game.check_supper(opening, number, number + later, picks)
 }
+
+const swap_advice: Text =
+  "Ask with \"swap for basil\", and then agree with \"swap beans with otto\".\n"
+
+const asked_already: Text = "You can ask for one card a turn.\n"
+const disbelieved: Text = "Nobody will swap with you, after your broken promise.\n"
+
+const leek_answer: Text = """
+  Adding leek now would change your share by +3.0.
+  Otto would swap leek for your potato, tomato, beans or bacon.
+  Fenna would swap leek for your potato, tomato, beans or bacon.
+
+  """
+
+// Types these lines, and returns the reply to the last, without the prompt of a turn.
+fn Game.type_lines(edit self, lines: [Str]) -> Text {
+  var reply = ""
+  for line in lines { reply = @respond(line) }
+  reply.trim_suffix(turn_prompt)
+}
+
+test "the player may ask once a turn, and look repeats the answer until a card is added" {
+  var game = Game.new(5, 1), unasked = Game.new(5, 1)
+  for line in ["swap", "swap for", "swap for water", "swap beans for leek", "swap beans with me"] {
+    expect game.respond(line) == swap_advice + turn_prompt
+  }
+
+  expect game.respond("  SWAP for  Leek") == leek_answer + turn_prompt
+  expect game.respond("swap for basil") == asked_already + turn_prompt
+
+  asides: List<Str> = ["offer beans for bacon", "leek", "9", "", "look"]
+  expect game.type_lines(asides) == "{unasked.type_lines(asides)}\n{leek_answer}"
+  expect not game.type_lines([each("pass", "potato"), "look"]).contains("would swap")
+  expect game.type_lines(["swap for leek"]) != asked_already
+}
+
+test "asking counts even if nobody will swap, and is too late once the soup is served" {
+  var game = Game.new(5, 1)
+  expect game.type_lines(["swap for carrot"]) == """
+    Adding carrot now would change your share by +4.0.
+    Otto would swap carrot for your bacon.
+
+    """
+
+  nobody = "Nobody will swap fish for anything of yours.\n"
+  expect game.type_lines(["1", "swap for fish"]) == nobody
+  expect game.type_lines(["look"]).ends_with("changes nothing\n\n{nobody}")
+  expect game.type_lines(["swap for leek"]) == asked_already
+  expect game.type_lines(["bacon", "swap for celery"]) == """
+    Adding celery now would change your share by +2.0.
+    Otto would swap celery for your tomato or beans.
+    Bram would swap celery for your tomato or beans.
+
+    """
+
+  expect game.type_lines(["beans", each("swap", "swap for leek", "swap beans with otto")])
+    == "This soup has been served.\n{tally_prompt}"
+}
+
+test "nobody swaps with a player who broke a promise at this supper or the one before" {
+  var game = Game.new(5, 3)
+  expect game.type_lines(["offer basil for tomato", "potato", "tomato", "swap for leek"])
+    == disbelieved
+  expect game.type_lines(["swap for leek"]) == disbelieved
+  expect game.type_lines(["swap for water"]) == swap_advice
+  expect game.type_lines(["beans", "", "swap for basil"]) == disbelieved
+  expect game.type_lines(["pass", "pass", "pass", "", "swap for tomato"])
+    == "Nobody will swap tomato for anything of yours.\n"
+}
+
+test "a game goes just the same if the player asks for cards and never swaps" (
+  seed: Int,
+  picks: Picks,
+  wanted: [Ingredient; 3],
+) {
+  var quiet = Game.new(seed, 2), asking = Game.new(seed, 2)
+  while not quiet.is_over {
+    for turn, pick in picks {
+      _ = asking.respond("swap for {wanted[turn].name}")
+      expect asking.play(pick) == quiet.play(pick)
+    }
+
+    expect asking.supper == quiet.supper and asking.respond("") == quiet.respond("")
+  }
+}

@@ -4,6 +4,7 @@ import ./pot { Gift }
 import ./promises { Offer, Promise }
 import ./recipes { Ingredient }
 import ./shapley { Seat }
+import ./swaps { Answer, Bargain }
 import ./villagers { player }
 
 pub const turns_each = 3
@@ -50,7 +51,11 @@ pub fn View.pot_with(self, ingredient: Ingredient) -> List<Gift> {
   @table.pot + [Gift { cook: @cook, ingredient }]
 }
 
-pub type Supper { pantries: [List<Ingredient>; 5], pub readonly table: Table }
+pub type Supper {
+  pantries: [List<Ingredient>; 5],
+  pub readonly table: Table,
+  pub readonly bargain: Bargain = :unasked,  // This is in no View, so asking sways no villager.
+}
   // The turns go round the table from the first cook, three times at most.
   claim @table.pot.size <= 15
   claim every turn, gift in @table.pot { gift.cook == (@table.first_cook + turn) % 5 }
@@ -129,6 +134,7 @@ pub fn Supper.add(edit self, ingredient: Ingredient) {
   }
 
   @table.pot.push(Gift { cook: giver, ingredient })
+  @bargain = :unasked
 }
 
 // The cook whose turn it is makes a promise. They needn't hold the card.
@@ -147,6 +153,22 @@ pub fn Supper.promise(edit self, offer: Offer) {
   cook = @table.next_cook() else panic("the soup is ready")
   if promises.refusal(@table, cook, offer) is some(reason) { fail reason }
   @table.promises.push(Promise { cook, offer, made_at: @table.pot.size })
+}
+
+// The player asks the table for a card.
+pub fn Supper.ask_for(edit self, wanted: Ingredient) -> Answer {
+  require @table.next_cook() == player
+
+  if swaps.refusal_to_answer(@table, @bargain) is some(reason) { fail reason }
+  var is_willing = [false; 5]
+  for cook in 1..5 {
+    is_willing[cook] = villagers.can_spare(@view(cook), wanted)
+      and not swaps.cards_taken(@view(player), cook, wanted).is_empty()
+  }
+
+  answer = Answer { wanted, is_willing }
+  @bargain = :answered(answer)
+  answer
 }
 
 // How many of a card a cook has, between their pantry and the pot.

@@ -5,11 +5,32 @@ import ./promises
 import ./recipes { Blend, Ingredient }
 import ./shapley { Seat, everybody }
 import ./supper { Table, View, turns_each }
+import ./swaps { Answer }
 import ./villagers { name, player }
-import ./words { indented, rounded, signed, signed_change }
+import ./words { indented, listed, rounded, signed, signed_change }
 
 pub fn page(view: View) -> Text {
   "{pot_so_far(view.table.pot)}{open_promises(view.table)}\n{pantry(view)}"
+}
+
+// What the villagers say when the player asks for a card.
+pub fn answer_text(view: View, answer: Answer) -> Text {
+  wanted = answer.wanted.name
+  if not answer.is_willing.has(true) { return "Nobody will swap {wanted} for anything of yours.\n" }
+
+  change = signed_change(share_change(view, answer.wanted))
+  var lines = "Adding {wanted} now would change your share by {change}.\n"
+  for cook in 1..5 {
+    if not answer.is_willing[cook] { continue }
+    cards: List<Text> = swaps.cards_taken(view, cook, answer.wanted).map(card => card.name)
+    lines.add("{name(cook)} would swap {wanted} for your {listed(cards, "or")}.\n")
+  }
+
+  lines
+}
+
+fn share_change(view: View, card: Ingredient) -> Int {
+  pot.share(view.pot_with(card), view.cook) - pot.share(view.table.pot, view.cook)
 }
 
 fn open_promises(table: Table) -> Text {
@@ -50,13 +71,11 @@ fn pantry(view: View) -> Text {
   var rows: List<List<Text>> = [["", "", "soup", "share"]]
   for at, card in view.choices() {
     held = view.pantry.count(other => other == card)
-    after = view.pot_with(card)
-    share_change = pot.share(after, view.cook) - pot.share(gifts, view.cook)
     rows.push([
       "{at + 1}",
       if held > 1 { "{card.name} x{held}" } else { card.name },
-      signed(pot.worth(after) - pot.worth(gifts)),
-      signed_change(share_change),
+      signed(pot.worth(view.pot_with(card)) - pot.worth(gifts)),
+      signed_change(share_change(view, card)),
       notes(view, card).join(", "),
     ])
   }

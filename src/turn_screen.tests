@@ -132,3 +132,33 @@ test "a change near zero is previewed and told as zero only if it is zero" {
 
   expect tried.keys().sorted() == [-8, -4, 0, 2, 12]
 }
+
+test "an answer has a line for each willing villager, with each kind of card that they'd take" {
+  view = View {
+    cook: 0,
+    pantry: [:celery, :potato, :beans, :beans, :bacon],
+    table: Table { first_cook: 0 },
+  }
+
+  expect answer_text(view, Answer { wanted: :basil, is_willing: [false, true, false, false, true] })
+    == """
+      Adding basil now would change your share by +2.0.
+      Magda would swap basil for your potato, beans or bacon.
+      Bram would swap basil for your potato, beans or bacon.
+
+      """
+  expect answer_text(view, Answer { wanted: :basil, is_willing: [false; 5] })
+    == "Nobody will swap basil for anything of yours.\n"
+}
+
+test "the longest line of an answer fits the terminal unwrapped" {
+  view = View {
+    cook: 0,
+    pantry: [:onion, :carrot, :potato, :tomato, :beans, :bacon],
+    table: Table { first_cook: 0 },
+  }
+
+  answer = Answer { wanted: :celery, is_willing: [false, false, false, true, false] }
+  expect answer_text(view, answer).lines()[1]
+    == "Fenna would swap celery for your onion, carrot, potato, tomato, beans or bacon."
+}

@@ -33,9 +33,9 @@ pub fn signed_change(change: Int) -> Text {
 }
 
 // Joins words as in "onion, carrot and celery".
-pub fn listed(items: [Text]) -> Text {
+pub fn listed(items: [Text], link: Str = "and") -> Text {
   if items.size < 2 { return items.join("") }
-  "{items[..items.size - 1].join(", ")} and {items[items.size - 1]}"
+  "{items[..items.size - 1].join(", ")} {link} {items[items.size - 1]}"
 }
 
 pub fn indented(lines: Str) -> Text { lines.lines().map(line => "  {line}\n").join("") }

@@ -11,6 +11,8 @@ expect [exact(0), exact(240), exact(1120), exact(-50), exact(-300)]
 expect [listed([]), listed(["a"]), listed(["a", "b"]), listed(["a", "b", "c"])]
   == ["", "a", "a and b", "a, b and c"]
 
+expect listed(["a", "b", "c"], "or") == "a, b or c"
+
 expect indented("a\nb\n") == "  a\n  b\n"
 
 test "an exact share reads back as the same amount" (share: i32) {

@@ -1,0 +1,33 @@
+// Swapping a card with a villager. The player asks the table for one, and may then take a term.
+import ./promises
+import ./recipes { Ingredient }
+import ./supper { Table, View }
+import ./shapley { Seat }
+import ./villagers { player }
+
+// All that the player learns of the other pantries by asking: which seats would swap the card.
+pub data Answer { wanted: Ingredient, is_willing: [Bool; 5] }
+
+// How far the bargaining has got on this turn.
+pub type Bargain = unasked | answered(Answer)
+
+pub table Refusal | message: Str {
+  disbelieved     | "Nobody will swap with you, after your broken promise."
+  already_asked   | "You can ask for one card a turn."
+}
+
+pub fn refusal_to_answer(table: Table, bargain: Bargain) -> Refusal? {
+  if not promises.is_believed(table, player) { return :disbelieved }
+  if bargain is not :unasked { return :already_asked }
+  none
+}
+
+// Each kind of the player's cards that a villager would take for `wanted`, if they can spare it.
+// This needs only the player's view, so listing them gives nothing more away.
+pub fn cards_taken(view: View, cook: Seat, wanted: Ingredient) -> List<Ingredient> {
+  require cook != player
+
+  Ingredient.all.filter(card => {
+    view.pantry.has(card) and villagers.would_take(view.table.pot, cook, card, own: wanted)
+  })
+}
