@@ -2,6 +2,7 @@
 import ./promises { Offer }
 import ./recipes { Ingredient }
 import ./shapley { Seat }
+import ./swaps { Swap }
 import ./villagers { player, seat_named }
 
 pub type Command =
@@ -11,6 +12,7 @@ pub type Command =
   | offer(Offer)
   | unclear_offer
   | ask_for(Ingredient)
+  | swap(Swap)
   | unclear_swap
   | why(Seat)
   | look
@@ -44,6 +46,12 @@ pub fn parse(line: Str) -> Command? {
     }
     ["offer", ..] => :unclear_offer
     ["swap", "for", card] => :ask_for(card_named(card) else return :unclear_swap)
+    ["swap", card, "with", cook] => {
+      match (card_named(card), seat_named(cook)) {
+        (some(gives), some(partner)) if partner != player => :swap(Swap { gives, partner })
+        else => :unclear_swap
+      }
+    }
     ["swap", ..] => :unclear_swap
     ["why"] => :why(player)
     ["why", cook] => :why(try seat_named(cook))
@@ -90,6 +98,12 @@ test "asking for a swap names one card, which isn't water" {
   expect parse(each("swap", "swap for", "swap for water", "swap for 1", "swap for leek leek"))
     == :unclear_swap
   expect parse(each("swaps", "add swap", "for basil")) is none
+}
+
+test "agreeing to a swap names a card and a villager" {
+  expect parse(" Swap  BEANS with Otto") == :swap(Swap { gives: :beans, partner: 2 })
+  expect parse("swap beans with {each("", "me", "you", "leek", "otto bram")}") == :unclear_swap
+  expect parse("swap {each("", "water", "1", "for", "otto")} with otto") == :unclear_swap
 }
 
 test "quit has a short form" { expect parse(each("quit", "Q")) == :quit }

@@ -12,7 +12,7 @@ import ./recipes { Ingredient }
 import ./serving { Scores }
 import ./shapley { Seat }
 import ./supper { Supper, Table, View, everyone_gets_three_turns }
-import ./swaps { Bargain }
+import ./swaps { Bargain, Swap }
 import ./turn_screen
 import ./villagers { player }
 
@@ -77,13 +77,15 @@ pub fn Game.begin(self) -> Text { "{welcome}{@supper_opening()}{@prompt()}" }
 pub fn Game.respond(edit self, line: Str) -> Text {
   require not @is_over
 
-  // On the player's turn, the card that they ask for goes in next. No other line costs the turn.
+  // On the player's turn, the card that they ask for goes in next. No other line costs the turn,
+  // and only a swap changes their pantry.
   spec seen = (old @supper).view(player)
   claim if not (old self).is_served() {
     if card_asked_for(line, seen) is some(card) and seen.choices().has(card) {
       is_start_of(seen.pot_with(card), @supper.table.pot)
     } else {
-      @supper.table.pot == seen.table.pot and @supper.view(player).pantry == seen.pantry
+      @supper.table.pot == seen.table.pot
+        and (commands.parse(line) is some(:swap(_)) or @supper.view(player).pantry == seen.pantry)
     }
   }
 
@@ -155,6 +157,7 @@ pub fn Game.respond(edit self, line: Str) -> Text {
     :offer(offer) => @offer(offer)
     :unclear_offer => if @is_served() { already_served } else { how_to_offer }
     :ask_for(card) => @ask_for(card)
+    :swap(swap) => @swap(swap)
     :unclear_swap => if @is_served() { already_served } else { how_to_swap }
     :why(cook) => explanation.why(@supper.table.pot, cook)
     :look => if @is_served() { @serving_page() } else { @turn_page() }
@@ -193,6 +196,7 @@ spec fn is_allowed_move(line: Str, view: View, bargain: Bargain) -> Bool {
   match commands.parse(line) {
     some(:offer(offer)) => promises.refusal(view.table, view.cook, offer) is none
     some(:ask_for(_)) => bargain == :unasked and promises.is_believed(view.table, view.cook)
+    some(:swap(swap)) => swaps.card_gained(view, bargain, swap) is not none
     else => card_asked_for(line, view) is some(card) and view.choices().has(card)
   }
 }
@@ -277,6 +281,13 @@ fn Game.ask_for(edit self, card: Ingredient) -> Text {
   if @is_served() { return already_served }
   answer = @supper.ask_for(card) catch reason { return "{reason.message}\n" }
   turn_screen.answer_text(@supper.view(player), answer)
+}
+
+fn Game.swap(edit self, swap: Swap) -> Text {
+  if @is_served() { return already_served }
+  gained = @supper.swap(swap) catch reason { return "{reason.message}\n" }
+  partner = villagers.name(swap.partner)
+  "You give {partner} {swap.gives.name}, and take {gained.name}.\n\n{@turn_page()}"
 }
 
 // What `look` shows on the player's turn.

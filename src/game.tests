@@ -581,3 +581,125 @@ test "a game goes just the same if the player asks for cards and never swaps" (
     expect asking.supper == quiet.supper and asking.respond("") == quiet.respond("")
   }
 }
+
+const not_agreed: Text = "Nobody has agreed to that swap.\n"
+
+test "only the standing terms can be taken, and taking one ends them all" {
+  var game = Game.new(5, 1)
+  expect game.type_lines(["swap beans with otto"]) == not_agreed
+  expect game.type_lines(["swap for leek"]) == leek_answer
+  for line in ["swap chili with otto", "swap onion with otto", "swap beans with bram"] {
+    expect game.type_lines([line]) == not_agreed
+  }
+
+  page = """
+    There's nothing in the pot but the stone.
+
+    Your pantry, on turn 1 of 3:
+                 soup  share
+      1  potato    +4   +4.0  wants fish+cream or leek
+      2  leek      +3   +3.0  wants potato
+      3  tomato    +4   +4.0  wants basil
+      4  beans     +4   +4.0  wants bacon or chili
+      5  chili     +3   +3.0  wants beans
+      6  bacon     +7   +7.0  wants beans
+      7  water      0    0.0  changes nothing
+
+    """
+
+  expect game.respond("swap beans with otto")
+    == "You give Otto beans, and take leek.\n\n{page}{turn_prompt}"
+  expect game.type_lines(["swap beans with fenna"]) == not_agreed
+  expect game.type_lines(["swap for basil"]) == asked_already
+  expect game.type_lines(["look"]) == page
+}
+
+test "Otto won't swap the card that he's promised, and the terms end when a card is added" {
+  var game = Game.new(2, 1)
+  expect game.type_lines(["onion", "swap for celery"]) == """
+    Adding celery now would change your share by +2.0.
+    Fenna would swap celery for your carrot, beans, chili or lemon.
+
+    """
+
+  expect game.type_lines(["swap beans with otto"]) == not_agreed
+  expect game.type_lines(["celery", "swap beans with fenna"]) == not_agreed
+  expect game.type_lines(["look"]).ends_with("changes nothing\n")
+}
+
+test "Otto swaps a spare copy of the card that he's promised, and keeps his word" {
+  var game = Game.new(16, 1)
+  expect game.type_lines(["onion", "swap for basil"]) == """
+    Adding basil now would change your share by +6.0.
+    Otto would swap basil for your beans.
+
+    """
+
+  expect game.type_lines(["swap beans with otto"])
+    .starts_with("You give Otto beans, and take basil")
+  expect game.type_lines(["pass"]).contains("Otto adds basil, as promised.")
+}
+
+test "Fenna swaps away the card that she's promised, and then breaks her word" {
+  var game = Game.new(3, 1)
+  expect game.type_lines(["potato", "swap for basil"]) == """
+    Adding basil now would change your share by +6.0.
+    Fenna would swap basil for your chili.
+
+    """
+
+  expect game.type_lines(["swap chili with fenna"])
+    .contains("Fenna has promised basil, now that tomato is in.")
+  expect game.type_lines(["basil"]).starts_with("""
+
+    You add basil. That makes summer broth (+8). Your share: +6.0.
+    Magda adds beans.
+    Otto adds tomato. Your share: +1.3.
+    Fenna adds chili, and not the promised basil. That makes firepot (+6) and
+    scorch (-6). Your share: -3.0.
+
+    """)
+}
+
+test "the player may swap away a card that they've promised, and the promise stands" {
+  var game = Game.new(5, 1)
+  expect game.type_lines(["swap for leek", "offer tomato for basil", "swap tomato with otto"])
+    .starts_with("""
+      You give Otto tomato, and take leek.
+
+      There's nothing in the pot but the stone.
+
+      You have promised tomato, if anyone adds basil.
+
+      """)
+  expect game.type_lines(["tomato"]) == "You have no tomato.\n"
+}
+
+test "Bram takes fewer cards than Fenna, and plays the one that he gets" {
+  var game = Game.new(0, 1)
+  expect game.type_lines(["onion", "leek", "swap for carrot"]) == """
+    Adding carrot now would change your share by +2.7.
+    Fenna would swap carrot for your beans, chili or cream.
+    Bram would swap carrot for your chili or cream.
+
+    """
+
+  expect game.type_lines(["swap beans with bram"]) == not_agreed
+  served = game.type_lines(["swap cream with bram", "carrot"])
+  expect served.starts_with("\nYou add carrot. Your share: +2.7.\n")
+  expect served.contains("Bram adds cream. That makes chowder (+9) and curdle (-8).")
+  expect served.contains("The bowls, which add up to exactly 78:")
+}
+
+test "on the player's last turn, only a villager who plays after them will swap" {
+  var game = Game.new(6, 3)
+  expect game.type_lines(["1", "1", "1", "", "1", "1", "1", "", "1", "1", "swap for leek"]) == """
+    Adding leek now would change your share by +5.0.
+    Magda would swap leek for your bacon or fish.
+
+    """
+
+  expect game.type_lines(["swap fish with otto"]) == not_agreed
+  expect game.type_lines(["swap fish with magda", "leek"])
+    .starts_with("\nYou add leek. Your share: +5.0.\nMagda adds onion.\n")
+}

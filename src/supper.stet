@@ -4,7 +4,7 @@ import ./pot { Gift }
 import ./promises { Offer, Promise }
 import ./recipes { Ingredient }
 import ./shapley { Seat }
-import ./swaps { Answer, Bargain }
+import ./swaps { Answer, Bargain, Swap }
 import ./villagers { player }
 
 pub const turns_each = 3
@@ -169,6 +169,21 @@ pub fn Supper.ask_for(edit self, wanted: Ingredient) -> Answer {
   answer = Answer { wanted, is_willing }
   @bargain = :answered(answer)
   answer
+}
+
+// The player takes one of the standing terms. Returns the card that they get.
+pub fn Supper.swap(edit self, swap: Swap) -> Ingredient {
+  gained = swaps.card_gained(@view(player), @bargain, swap) else fail swaps.Refusal.not_agreed
+  exchange(edit @pantries[player], swap.gives, gained)
+  exchange(edit @pantries[swap.partner], gained, swap.gives)
+  @bargain = :swapped
+  gained
+}
+
+fn exchange(edit pantry: List<Ingredient>, lost: Ingredient, gained: Ingredient) {
+  at = pantry.find(lost) else panic("only a card that's held is swapped")
+  pantry[at] = gained
+  pantry.sort_by(ingredient => Int(ingredient))
 }
 
 // How many of a card a cook has, between their pantry and the pot.

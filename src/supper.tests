@@ -51,3 +51,16 @@ test "a promise is public, and doesn't use up the turn" {
   expect supper.view(0).table.promises == [Promise { cook: 2, offer, made_at: 0 }]
   expect supper.table.next_cook() == 2
 }
+
+test "a swap moves one card each way, and leaves both pantries in order" {
+  var supper = dealt(1)
+  supper.pantries = [[:celery, :bacon, :bacon], [:onion, :leek, :leek, :lemon], [], [], [:leek]]
+  table = copy supper.table
+  expect supper.ask_for(:leek).is_willing == [false, true, false, false, true]
+  expect supper.swap(Swap { gives: :celery, partner: 1 }) fails :not_agreed
+  expect supper.swap(Swap { gives: :bacon, partner: 1 }) == :leek
+  expect supper.pantries
+    == [[:celery, :leek, :bacon], [:onion, :leek, :bacon, :lemon], [], [], [:leek]]
+  expect supper.table == table
+  expect supper.swap(Swap { gives: :bacon, partner: 4 }) fails :not_agreed
+}

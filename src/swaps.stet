@@ -1,25 +1,36 @@
 // Swapping a card with a villager. The player asks the table for one, and may then take a term.
 import ./promises
 import ./recipes { Ingredient }
-import ./supper { Table, View }
 import ./shapley { Seat }
+import ./supper { Table, View }
 import ./villagers { player }
 
 // All that the player learns of the other pantries by asking: which seats would swap the card.
 pub data Answer { wanted: Ingredient, is_willing: [Bool; 5] }
 
 // How far the bargaining has got on this turn.
-pub type Bargain = unasked | answered(Answer)
+pub type Bargain = unasked | answered(Answer) | swapped
+
+// The player's side of a swap. What they get is the card that they asked for.
+pub data Swap { gives: Ingredient, partner: Seat }
 
 pub table Refusal | message: Str {
   disbelieved     | "Nobody will swap with you, after your broken promise."
   already_asked   | "You can ask for one card a turn."
+  not_agreed      | "Nobody has agreed to that swap."
 }
 
 pub fn refusal_to_answer(table: Table, bargain: Bargain) -> Refusal? {
   if not promises.is_believed(table, player) { return :disbelieved }
   if bargain is not :unasked { return :already_asked }
   none
+}
+
+// The card that the player would get by a swap, or none if it isn't one of the standing terms.
+pub fn card_gained(view: View, bargain: Bargain, swap: Swap) -> Ingredient? {
+  :answered(answer) = bargain else return none
+  if swap.partner == player or not answer.is_willing[swap.partner] { return none }
+  if cards_taken(view, swap.partner, answer.wanted).has(swap.gives) { answer.wanted } else { none }
 }
 
 // Each kind of the player's cards that a villager would take for `wanted`, if they can spare it.
