@@ -17,16 +17,23 @@ each supper, a table shows who gets the credit for every flavor. The most spoonf
 Magda copies your best gift if she holds it, and Bram will give up some of his own share to cut
 yours. Otto and Fenna hint at partnerships, but only Otto always keeps his word.
 
+A swap doesn't use up your turn. A villager with a turn left will take any card of yours that would
+earn them more in the present pot than theirs. But Otto keeps back a card that he's promised, Bram
+won't leave you with a better card than you had, and nobody swaps with you at a supper where you've
+broken a promise, or at the next.
+
 | Type | To |
 |-|-|
 | `potato` or `1` | add that card |
 | `pass` | add water, which changes nothing |
 | `offer basil for tomato` | promise basil on your next turn if anyone adds tomato. You may bluff |
 | `offer` | see how to make an offer |
+| `swap for basil` | ask who would swap basil for a card of yours. You may ask once a turn |
+| `swap beans with otto` | take one of those terms, which stand until you swap or add a card |
 | `why`, `why otto` | see how a share is worked out |
 | `look`, `cookbook`, `help` | see the table again, the flavors, or the commands |
 | an empty line | go on after a supper |
-| `quit`, `q` | leave, with the final tally if you've played every supper |
+| `quit`, `q` | leave, with the final tally if you've played every supper. Ctrl-C just stops the game |
 
 ## What's proved
 For every pot:
@@ -97,8 +104,8 @@ they say nothing of a line that ends in a panic.
 The shares are also compared with a slow model that walks through the 120 orders.
 
 ## The code
-In src/, recipes.stet values a soup, shapley.stet and pot.stet divide it, supper.stet and
-promises.stet hold the rules of play, and villagers.stet has the computer cooks. game.stet turns
-each line into a reply, and only main.stet reads or prints. secrecy.stet proves that the replies
-hide the other pantries, numbering.stet that late suppers are told as early ones are, and
-honesty.stet that Otto keeps his word.
+In src/, recipes.stet values a soup, shapley.stet and pot.stet divide it, supper.stet,
+promises.stet and swaps.stet hold the rules of play, and villagers.stet has the computer cooks.
+game.stet turns each line into a reply, and only main.stet reads or prints. secrecy.stet proves that
+the replies hide the other pantries, numbering.stet that late suppers are told as early ones are,
+and honesty.stet that Otto keeps his word.

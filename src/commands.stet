@@ -27,6 +27,10 @@ pub const help: Text = """
   offer basil for tomato
              promise to add basil on your next turn if anyone adds tomato.
              You may bluff, but then nobody believes you at the next supper
+  swap for basil
+             ask who would swap basil for a card of yours, once a turn
+  swap beans with otto
+             take one of those terms. Swapping doesn't use up your turn
   why otto   see how a cook's share is worked out; why alone shows yours
   cookbook   see what combines and what clashes
   quit       leave the table

@@ -35,7 +35,9 @@ test "a line that's refused doesn't cost the turn" {
   expect game.supper.view(player) == before
 }
 
-const turn_prompt: Text = "\nWhat will you add? (a name or a number; offer, why, cookbook, help)\n"
+const turn_prompt: Text =
+  "\nWhat will you add? (a name or a number; swap, offer, why, cookbook, help)\n"
+
 const supper_prompt: Text = "\nPress Enter for the next supper, or ask why, as in \"why magda\".\n"
 const tally_prompt: Text = "\nPress Enter for the final tally, or ask why, as in \"why magda\".\n"
 const offer_advice: Text = "Make an offer with two cards, as in \"offer basil for tomato\".\n"
@@ -392,6 +394,12 @@ test "help and the cookbook are shown, and change nothing" {
   expect game.respond(each("help", "?")) == commands.help + game.prompt()
   expect game.respond("cookbook").starts_with(cookbook.page())
   expect game.respond("look") == before
+}
+
+test "help shows both ways to use swap" {
+  examples = commands.help.lines().filter_map(line => commands.parse(line))
+  expect examples.any(command => command is :ask_for(_))
+  expect examples.any(command => command is :swap(_))
 }
 
 test "every supper is numbered, and each of its turns is told once, in order" (
