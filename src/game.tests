@@ -1,4 +1,5 @@
-import ./reading { cook_names, in_120ths, rows_below }
+import ./reading { cook_names, in_120ths, is_change, rows_below }
+import ./swap_model
 
 fn Game.finish_supper(edit self, line: Str) {
   while not @is_served() { _ = @respond(line) }
@@ -142,6 +143,8 @@ type Line =
   | pick(Pick)
   | card(Ingredient)
   | offer(Ingredient, Ingredient)
+  | ask_for(Ingredient)
+  | swap(Ingredient, villagers.Villager)
   | enter
   | why
   | other(Text)
@@ -157,6 +160,8 @@ test "no lines crash a game, cheat the scores or overflow the terminal" (
       :pick(number) => "{number}"
       :card(card) => "add {card.name}"
       :offer(gives, wants) => "offer {gives.name} for {wants.name}"
+      :ask_for(card) => "swap for {card.name}"
+      :swap(card, villager) => "swap {card.name} with {villager.name}"
       :enter => ""
       :why => "why"
       :other(text) => text
@@ -710,4 +715,111 @@ test "on the player's last turn, only a villager who plays after them will swap"
   expect game.type_lines(["swap fish with otto"]) == not_agreed
   expect game.type_lines(["swap fish with magda", "leek"])
     .starts_with("\nYou add leek. Your share: +5.0.\nMagda adds onion.\n")
+}
+
+const real_cards: List<Ingredient> = Ingredient.all.filter(card => card != :water)
+
+fn Game.pantries(self) -> List<List<Ingredient>> {
+  List.filled_by(5, cook => @supper.view(cook).pantry)
+}
+
+// Asks for a card, and expects the model's answer.
+fn Game.check_answer(edit self, wanted: Ingredient) {
+  before = copy self
+  reply = @type_lines(["swap for {wanted.name}"])
+  terms = swap_model.terms(before.supper, wanted)
+  if terms.is_empty() {
+    expect reply == "Nobody will swap {wanted.name} for anything of yours.\n"
+  } else {
+    gifts = @supper.table.pot
+    change = pot.share(gifts + [Gift { cook: 0, ingredient: wanted }], 0) - pot.share(gifts, 0)
+    (effect, rest) = reply.cut_text(".\n")
+    start = "Adding {wanted.name} now would change your share by "
+    expect effect.strip_prefix(start) is some(amount) and is_change(amount, change)
+    expect rest == "{terms.join("\n")}\n"
+  }
+
+  expect @pantries() == before.pantries() and @supper.table == before.supper.table
+}
+
+// Tries to take one term, and expects just those two cards to move, if the model allows it.
+fn Game.check_swap(edit self, cook: Seat, wanted: Ingredient, card: Ingredient) -> Bool {
+  before = copy self
+  reply = @type_lines(["swap {card.name} with {cook_names[cook]}"])
+  if not swap_model.would_swap(before.supper, cook, wanted, card) {
+    expect reply == not_agreed and @supper == before.supper
+    return false
+  }
+
+  var pantries = before.pantries()
+  for (seat, lost, gained) in [(0, card, wanted), (cook, wanted, card)] {
+    _ = pantries[seat].remove(pantries[seat].find(lost) else panic("it isn't held"))
+    pantries[seat] = (pantries[seat] + [gained]).sorted_by(held => Int(held))
+  }
+
+  expect @pantries() == pantries
+  expect @supper.table == before.supper.table and @scores == before.scores
+  page = turn_screen.page(@supper.view(player))
+  expect reply == "You give {cook_names[cook]} {card.name}, and take {wanted.name}.\n\n{page}"
+  expect @type_lines(["look"]) == page
+  true
+}
+
+// Checks every answer and every swap on this turn, and returns the games that the swaps lead to.
+fn Game.after_each_swap(self) -> List<Game> {
+  var swapped = List<Game>()
+  for wanted in real_cards {
+    var asked = copy self
+    asked.check_answer(wanted)
+    for cook in 1..5 {
+      for card in real_cards {
+        var tried = copy asked
+        if tried.check_swap(cook, wanted, card) { swapped.push(tried) }
+      }
+    }
+  }
+
+  swapped
+}
+
+test "every answer and swap matches the model, in a game with a swap on each turn" (
+  seed: Int,
+  leader: Seat,
+  turns: [(u8, Pick); 3],
+) {
+  var game = Game.new(seed, 5)
+  for _ in 0..leader { _ = game.type_lines(["pass", "pass", "pass", ""]) }
+  for (choice, pick) in turns {
+    swapped = game.after_each_swap()
+    if not swapped.is_empty() { game = copy swapped[Int(choice) % swapped.size] }
+    _ = game.play(pick)
+  }
+
+  expect game.is_served()
+}
+
+test "Otto keeps his word to a player who tries to swap for the card that he's promised" {
+  var refused = 0, swapped = 0
+  for seed in 0..60 {
+    var game = Game.new(seed, 5)
+    while not game.is_over {
+      while not game.is_served() {
+        view = game.supper.view(player)
+        var move = "1"
+        if promises.open_promises(view.table).first_where(made => made.cook == 2) is some(made) {
+          _ = game.respond("swap for {made.offer.gives.name}")
+          for card in view.pantry { _ = game.respond("swap {card.name} with otto") }
+          if game.supper.bargain == :swapped { swapped += 1 } else { refused += 1 }
+          if game.supper.view(player).pantry.has(made.offer.wants) { move = made.offer.wants.name }
+        }
+
+        _ = game.respond(move)
+      }
+
+      expect not promises.liars(game.supper.table).has(2)
+      _ = game.respond("")
+    }
+  }
+
+  expect refused >= 10 and swapped >= 3
 }

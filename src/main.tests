@@ -1,5 +1,5 @@
 // These tests run the real main on a simulated machine.
-import server/scenarios { CommandResult, run_command }
+import server/scenarios { CommandResult, becomes_true, run_command, start_command }
 
 fn with_tool(scene: fn()) { scenarios.run(main, autostart: false, scene) }
 
@@ -65,6 +65,18 @@ test "leaving after the last supper shows the tally" with scenarios {
     ending = each("\n", "quit\n", "q\n", "", "why bram\n", "offer\nturnip\n\n")
     played = run_command("--seed 5 --suppers 1", input: "potato\ntomato\nbeans\n{ending}")
     expect played.exit_code == 0 and played.stdout.ends_with(tally_of_seed_5)
+  })
+}
+
+test "Ctrl-C after the last supper prints no tally" with scenarios {
+  with_tool(() => {
+    playing = start_command("--seed 5 --suppers 1", has_terminal: true)
+    playing.type_text("potato\ntomato\nbeans\n")
+    expect becomes_true(1s, () => playing.terminal_output().contains("for the final tally"))
+    shown = playing.terminal_output()
+    playing.signal(:int)
+    expect playing.wait_for_exit(1s) == 130
+    expect playing.terminal_output() == shown
   })
 }
 
