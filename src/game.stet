@@ -1,5 +1,5 @@
 // A whole game. It takes the player's lines and returns what to print, and uses no ports.
-part honesty, numbering, secrecy
+part bargaining, honesty, numbering, secrecy
 
 import random
 import ./commands
@@ -11,7 +11,7 @@ import ./promises { Offer, Promise }
 import ./recipes { Ingredient }
 import ./serving { Scores }
 import ./shapley { Seat }
-import ./supper { Supper, Table, View, everyone_gets_three_turns }
+import ./supper { Supper, Table, View, everyone_gets_three_turns, is_exchanged, is_swapped }
 import ./swaps { Bargain, Swap }
 import ./turn_screen
 import ./villagers { player }
@@ -196,7 +196,7 @@ spec fn is_allowed_move(line: Str, view: View, bargain: Bargain) -> Bool {
   match commands.parse(line) {
     some(:offer(offer)) => promises.refusal(view.table, view.cook, offer) is none
     some(:ask_for(_)) => bargain == :unasked and promises.is_believed(view.table, view.cook)
-    some(:swap(swap)) => swaps.card_gained(view, bargain, swap) is not none
+    some(:swap(swap)) => swaps.is_standing(view, bargain, swap)
     else => card_asked_for(line, view) is some(card) and view.choices().has(card)
   }
 }
@@ -286,6 +286,7 @@ fn Game.ask_for(edit self, card: Ingredient) -> Text {
 fn Game.swap(edit self, swap: Swap) -> Text {
   if @is_served() { return already_served }
   gained = @supper.swap(swap) catch reason { return "{reason.message}\n" }
+  proof swapping_stays_honest(old @supper, @supper, swap, gained)
   partner = villagers.name(swap.partner)
   "You give {partner} {swap.gives.name}, and take {gained.name}.\n\n{@turn_page()}"
 }
@@ -318,6 +319,7 @@ fn play_villagers(edit supper: Supper) {
   claim supper.table.first_cook == (old supper).table.first_cook
   claim supper.table.earlier_liars == (old supper).table.earlier_liars
   claim is_start_of((old supper).table.pot, supper.table.pot)
+  claim supper.bargain == :unasked or supper == old supper
   claim if (old supper).table.pot.is_empty() { supper.table.next_cook() == player }
 
   // A villager always has a move, and the rules always allow it.
@@ -336,7 +338,7 @@ fn play_villagers(edit supper: Supper) {
 fn play_villager(edit supper: Supper, cook: Seat) {
   require supper.table.next_cook() == cook, cook != player
   proved require is_quiet(supper.table), otto_is_honest(supper)
-  claim otto_is_honest(supper)
+  claim otto_is_honest(supper) and supper.bargain == :unasked
 
   // The villager plays the card and makes the offer that they chose, from their own view alone.
   spec seen = (old supper).view(cook)
@@ -383,6 +385,7 @@ fn Game.next_supper(edit self) -> Text {
     @is_over and result == "\n{serving.final_tally(@scores)}"
   } else {
     @is_over == old @is_over
+      and not @is_served()
       and @supper.table.first_cook == (@supper_number - 1) % 5
       and @supper.table.earlier_liars == promises.liars((old @supper).table)
   }

@@ -73,3 +73,32 @@ proof fn promising_stays_honest(before: Supper, after: Supper, promise: Promise)
 
   claim otto_is_honest(after)
 }
+
+// Otto only parts with a card that he's promised if he has another.
+proof fn swapping_stays_honest(before: Supper, after: Supper, swap: Swap, gained: Ingredient) {
+  require otto_is_honest(before), after.table == before.table
+  require is_swapped(before, after, swap, gained)
+  require villagers.has_spare(before.table, swap.partner, before.view(swap.partner).pantry, gained)
+
+  claim otto_is_honest(after)
+
+  spec had = before.view(otto).pantry
+  spec has = after.view(otto).pantry
+  prove villagers.name(otto) == "Otto"
+  if swap.partner == otto {
+    prove is_exchanged(had, has, gained, swap.gives)
+    prove every card in had {
+      has.has(card) or (card == gained and had.count(held => held == gained) < 2)
+    } by {
+      prove had.count(held => held == card) > 0
+      prove has.count(held => held == card)
+        >= had.count(held => held == card) - (if card == gained { 1 } else { 0 })
+    }
+
+    prove every promise in before.table.promises {
+      not is_unkept(promise, before.table.pot) or has.has(promise.offer.gives)
+    }
+  } else {
+    prove has == had
+  }
+}

@@ -5,6 +5,7 @@ part of game
 // at any suppers. The last supper is only like another last one, since its prompt offers the tally.
 spec fn differ_only_in_numbers(a: Game, b: Game) -> Bool {
   a.supper.view(player) == b.supper.view(player)
+    and a.supper.bargain == b.supper.bargain
     and a.scores == b.scores
     and a.is_over == b.is_over
     and (a.supper_number == a.supper_count) == (b.supper_number == b.supper_count)
@@ -29,9 +30,11 @@ pub fn only_the_headings_differ(edit a: Game, edit b: Game, line: Str) -> ProofO
     unfold Game.respond
     unfold Game.add
     unfold Game.add_numbered
+    unfold Game.ask_for
     unfold Game.leave
     unfold Game.next_supper
     unfold Game.offer
+    unfold Game.swap
   }
 
   spec were_alike = differ_only_in_numbers(a, b)

@@ -2,9 +2,11 @@
 part of game
 
 // Whether two games differ only in what the player can't see: the other pantries, and the state of
-// the shuffling, which would give those away.
+// the shuffling, which would give those away. The player does see who would swap a card that
+// they've asked for, and that's all that a bargain holds of the other pantries.
 spec fn look_alike(a: Game, b: Game) -> Bool {
   a.supper.view(player) == b.supper.view(player)
+    and a.supper.bargain == b.supper.bargain
     and a.scores == b.scores
     and (a.supper_number, a.supper_count, a.is_over) == (b.supper_number, b.supper_count, b.is_over)
 }
@@ -26,13 +28,28 @@ pub fn replies_hide_other_pantries(edit a: Game, edit b: Game, line: Str) -> Pro
     unfold Game.respond
     unfold Game.add
     unfold Game.add_numbered
+    unfold Game.ask_for
     unfold Game.leave
     unfold Game.next_supper
     unfold Game.offer
+    unfold Game.swap
   }
 
   spec were_alike = look_alike(a, b)
   reply_a = a.respond(line)
   reply_b = b.respond(line)
-  proof_only(not were_alike or not look_alike(a, b) or reply_a == reply_b)
+  spec holds = not were_alike or not look_alike(a, b) or reply_a == reply_b
+
+  // There are too many paths to search at once, so the longer commands are taken one at a time.
+  proof {
+    spec command = commands.parse(line)
+    prove if command is some(:add(_)) { holds }
+    prove if command is some(:add_numbered(_)) { holds }
+    prove if command is some(:go_on) { holds }
+    prove if command is some(:look) { holds }
+    prove if command is some(:ask_for(_)) { holds }
+    prove if command is some(:swap(_)) { holds }
+  }
+
+  proof_only(holds)
 }

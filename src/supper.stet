@@ -60,6 +60,14 @@ pub type Supper {
   claim @table.pot.size <= 15
   claim every turn, gift in @table.pot { gift.cook == (@table.first_cook + turn) % 5 }
 
+  // Terms only stand on the player's turn, and while those who gave them can spare the card.
+  claim if @bargain is :answered(answer) {
+    @table.next_cook() == player and every cook in 1..5 {
+      not answer.is_willing[cook]
+        or villagers.has_spare(@table, cook, @pantries[cook], answer.wanted)
+    }
+  }
+
 // The soup is ready just when every cook has had three turns.
 pub proof fn everyone_gets_three_turns(supper: Supper) {
   claim (supper.table.next_cook() is none)
@@ -84,7 +92,7 @@ proof fn turns_taken(pot: [Gift], first_cook: Seat, cook: Seat) {
 pub type NotInPantry { pub ingredient: Ingredient }
 
 pub fn Supper.deal(edit rng: random.Rng, first_cook: Seat, earlier_liars: [Seat] = []) -> Supper {
-  claim result.table == Table { first_cook, earlier_liars }
+  claim result.table == Table { first_cook, earlier_liars } and result.bargain == :unasked
 
   var deck = Ingredient.all.flat_map(ingredient => List.filled(ingredient.cards, ingredient))
   rng.shuffle(edit deck)
@@ -117,6 +125,7 @@ pub fn Supper.add(edit self, ingredient: Ingredient) {
   claim succeeds == (ingredient == :water or (old @pantries)[cook].has(ingredient))
   claim if fails { self == old self }
   claim if succeeds { @table.pot == (old @table).pot + [Gift { cook, ingredient }] }
+  claim if succeeds { @bargain == :unasked }
   claim @table == Table { ..old @table, pot: @table.pot }
   claim every seat in 0..5 { seat == cook or @pantries[seat] == (old @pantries)[seat] }
 
@@ -141,6 +150,7 @@ pub fn Supper.add(edit self, ingredient: Ingredient) {
 pub fn Supper.promise(edit self, offer: Offer) {
   require @table.next_cook() is not none
   claim @pantries == old @pantries and @table == Table { ..old @table, promises: @table.promises }
+  claim @bargain == old @bargain
   claim if fails { self == old self }
 
   spec speaker = (old @table).next_cook() else 0
@@ -158,12 +168,31 @@ pub fn Supper.promise(edit self, offer: Offer) {
 // The player asks the table for a card.
 pub fn Supper.ask_for(edit self, wanted: Ingredient) -> Answer {
   require @table.next_cook() == player
+  claim if not promises.is_believed(old @table, player) {
+    fails swaps.Refusal.disbelieved
+  } else if old @bargain != :unasked {
+    fails swaps.Refusal.already_asked
+  } else {
+    succeeds
+  }
+
+  claim @pantries == old @pantries and @table == old @table
+  claim if fails { self == old self } else { @bargain == :answered(result) }
+
+  claim if succeeds {
+    result.wanted == wanted and every cook in 0..5 {
+      result.is_willing[cook] == swaps.would_swap(@view(cook), @view(player), wanted)
+    }
+  }
 
   if swaps.refusal_to_answer(@table, @bargain) is some(reason) { fail reason }
   var is_willing = [false; 5]
   for cook in 1..5 {
-    is_willing[cook] = villagers.can_spare(@view(cook), wanted)
-      and not swaps.cards_taken(@view(player), cook, wanted).is_empty()
+    invariant every seat in 0..5 {
+      is_willing[seat] == (seat < cook and swaps.would_swap(@view(seat), @view(player), wanted))
+    }
+
+    is_willing[cook] = swaps.is_willing(@view(cook), @view(player), wanted)
   }
 
   answer = Answer { wanted, is_willing }
@@ -173,6 +202,17 @@ pub fn Supper.ask_for(edit self, wanted: Ingredient) -> Answer {
 
 // The player takes one of the standing terms. Returns the card that they get.
 pub fn Supper.swap(edit self, swap: Swap) -> Ingredient {
+  claim succeeds == swaps.is_standing((old self).view(player), old @bargain, swap)
+  claim @table == old @table
+  claim if fails { self == old self } else { @bargain == :swapped }
+
+  // The card that was asked for and the one that's given change hands, and no others do.
+  claim if succeeds {
+    old @bargain is :answered(answer)
+      and result == answer.wanted
+      and is_swapped(old self, self, swap, result)
+  }
+
   gained = swaps.card_gained(@view(player), @bargain, swap) else fail swaps.Refusal.not_agreed
   exchange(edit @pantries[player], swap.gives, gained)
   exchange(edit @pantries[swap.partner], gained, swap.gives)
@@ -181,9 +221,39 @@ pub fn Supper.swap(edit self, swap: Swap) -> Ingredient {
 }
 
 fn exchange(edit pantry: List<Ingredient>, lost: Ingredient, gained: Ingredient) {
+  proved require pantry.has(lost)
+  claim is_exchanged(old pantry, pantry, lost, gained)
+
   at = pantry.find(lost) else panic("only a card that's held is swapped")
   pantry[at] = gained
   pantry.sort_by(ingredient => Int(ingredient))
+}
+
+// Whether the pantries differ just by this swap, in which the player gets `gained`.
+pub spec fn is_swapped(before: Supper, after: Supper, swap: Swap, gained: Ingredient) -> Bool {
+  opaque
+
+  every seat in 0..5 {
+    if seat == player {
+      is_exchanged(before.pantries[seat], after.pantries[seat], swap.gives, gained)
+    } else if seat == swap.partner {
+      is_exchanged(before.pantries[seat], after.pantries[seat], gained, swap.gives)
+    } else {
+      after.pantries[seat] == before.pantries[seat]
+    }
+  }
+}
+
+pub spec fn is_exchanged(
+  before: [Ingredient],
+  after: [Ingredient],
+  lost: Ingredient,
+  gained: Ingredient,
+) -> Bool {
+  every card: Ingredient {
+    after.count(held => held == card) - before.count(held => held == card)
+      == (if card == gained { 1 } else { 0 }) - (if card == lost { 1 } else { 0 })
+  }
 }
 
 // How many of a card a cook has, between their pantry and the pot.

@@ -26,17 +26,53 @@ pub fn refusal_to_answer(table: Table, bargain: Bargain) -> Refusal? {
   none
 }
 
+// Whether a villager would swap `wanted` for any card of the player's.
+pub fn is_willing(theirs: View, mine: View, wanted: Ingredient) -> Bool {
+  require theirs.cook != player
+  claim result == would_swap(theirs, mine, wanted)
+
+  cards = cards_taken(mine, theirs.cook, wanted)
+  prove cards.is_empty() or cards.has(cards[0])
+  villagers.can_spare(theirs, wanted) and not cards.is_empty()
+}
+
+// Their own pantry decides whether they can spare it, and the pot alone which cards they'd take.
+pub spec fn would_swap(theirs: View, mine: View, wanted: Ingredient) -> Bool {
+  opaque
+
+  theirs.cook != player
+    and villagers.has_spare(theirs.table, theirs.cook, theirs.pantry, wanted)
+    and any card in mine.pantry {
+      villagers.would_take(mine.table.pot, theirs.cook, card, wanted)
+    }
+}
+
 // The card that the player would get by a swap, or none if it isn't one of the standing terms.
 pub fn card_gained(view: View, bargain: Bargain, swap: Swap) -> Ingredient? {
+  claim (result is not none) == is_standing(view, bargain, swap)
+
   :answered(answer) = bargain else return none
   if swap.partner == player or not answer.is_willing[swap.partner] { return none }
   if cards_taken(view, swap.partner, answer.wanted).has(swap.gives) { answer.wanted } else { none }
+}
+
+// Whether a villager has said that they'd swap, and would take this card of the player's.
+pub spec fn is_standing(view: View, bargain: Bargain, swap: Swap) -> Bool {
+  bargain is :answered(answer)
+    and swap.partner != player
+    and answer.is_willing[swap.partner]
+    and view.pantry.has(swap.gives)
+    and villagers.would_take(view.table.pot, swap.partner, swap.gives, answer.wanted)
 }
 
 // Each kind of the player's cards that a villager would take for `wanted`, if they can spare it.
 // This needs only the player's view, so listing them gives nothing more away.
 pub fn cards_taken(view: View, cook: Seat, wanted: Ingredient) -> List<Ingredient> {
   require cook != player
+  claim every card: Ingredient {
+    result.has(card)
+      == (view.pantry.has(card) and villagers.would_take(view.table.pot, cook, card, wanted))
+  }
 
   Ingredient.all.filter(card => {
     view.pantry.has(card) and villagers.would_take(view.table.pot, cook, card, own: wanted)

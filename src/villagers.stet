@@ -3,7 +3,7 @@ import ./pot { Gift }
 import ./promises { Offer }
 import ./recipes { Blend, Ingredient }
 import ./shapley { Seat }
-import ./supper { View }
+import ./supper { Table, View }
 
 pub const player: Seat = 0
 
@@ -175,6 +175,7 @@ fn best_offer(cook: Seat, gifts: [Gift], offers: [Offer], is_kept: Bool) -> Offe
 // Whether a villager could part with a card. This is all that their pantry has to do with a swap.
 pub fn can_spare(view: View, card: Ingredient) -> Bool {
   require view.cook != player
+  claim result == has_spare(view.table, view.cook, view.pantry, card)
 
   is_promised = promises.open_promises(view.table)
     .any(promise => promise.cook == view.cook and promise.offer.gives == card)
@@ -182,9 +183,31 @@ pub fn can_spare(view: View, card: Ingredient) -> Bool {
   view.table.turns_left(view.cook) > 0 and view.pantry.count(held => held == card) > kept_back
 }
 
+// They hold the card and have a turn left. Otto needs a second copy of one that he's promised.
+pub spec fn has_spare(table: Table, cook: Seat, pantry: [Ingredient], card: Ingredient) -> Bool {
+  opaque
+
+  is_promised = any promise in table.promises {
+    promise.cook == cook
+      and promise.offer.gives == card
+      and not table.pot[promise.made_at..].has(promise.gift())
+      and not promise.is_broken_by(table.pot[promise.made_at..])
+  }
+
+  pantry.has(card)
+    and table.pot.count(gift => gift.cook == cook) < 3
+    and (name(cook) != "Otto" or not is_promised or pantry.count(held => held == card) >= 2)
+}
+
 // Whether a villager who can spare their `own` card would take the player's `offered` one for it.
 pub fn would_take(gifts: [Gift], cook: Seat, offered: Ingredient, own: Ingredient) -> Bool {
   require cook != player
+
+  spec they_gain = pot.share(gifts + [Gift { cook, ingredient: offered }], cook)
+    > pot.share(gifts + [Gift { cook, ingredient: own }], cook)
+  spec player_gains = pot.share(gifts + [Gift { cook: player, ingredient: own }], player)
+    > pot.share(gifts + [Gift { cook: player, ingredient: offered }], player)
+  claim result == (they_gain and not (name(cook) == "Bram" and player_gains))
 
   is_better_card(gifts, cook, offered, than: own)
     and not (villager_at(cook).begrudges and is_better_card(gifts, player, own, than: offered))
