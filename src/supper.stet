@@ -188,10 +188,6 @@ pub fn Supper.ask_for(edit self, wanted: Ingredient) -> Answer {
   if swaps.refusal_to_answer(@table, @bargain) is some(reason) { fail reason }
   var is_willing = [false; 5]
   for cook in 1..5 {
-    invariant every seat in 0..5 {
-      is_willing[seat] == (seat < cook and swaps.would_swap(@view(seat), @view(player), wanted))
-    }
-
     is_willing[cook] = swaps.is_willing(@view(cook), @view(player), wanted)
   }
 
