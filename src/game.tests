@@ -553,6 +553,8 @@ test "asking counts even if nobody will swap, and is too late once the soup is s
 
     """
 
+  expect game.type_lines(["swap tomato with otto"]) == not_agreed
+
   nobody = "Nobody will swap fish for anything of yours.\n"
   expect game.type_lines(["1", "swap for fish"]) == nobody
   expect game.type_lines(["look"]).ends_with("changes nothing\n\n{nobody}")
@@ -574,6 +576,7 @@ test "nobody swaps with a player who broke a promise at this supper or the one b
     == disbelieved
   expect game.type_lines(["swap for leek"]) == disbelieved
   expect game.type_lines(["swap for water"]) == swap_advice
+  expect game.type_lines(["swap beans with otto"]) == not_agreed
   expect game.type_lines(["beans", "", "swap for basil"]) == disbelieved
   expect game.type_lines(["pass", "pass", "pass", "", "swap for tomato"])
     == "Nobody will swap tomato for anything of yours.\n"

@@ -47,3 +47,18 @@ awk 'BEGIN {
 awk 'BEGIN { split("You Magda Otto Fenna Bram", names); for (at in names) seat[names[at]] = at - 1 }
   /====|----/ { print }
   /^[A-Z][a-z]+ adds? / { print seat[$1] }' long | cmp - expected
+
+# A long game with a try for a swap on every turn ends and fits too, and Otto keeps his word in it.
+awk 'BEGIN {
+  split("onion carrot celery potato leek tomato basil beans chili bacon fish cream lemon", cards)
+  split("magda otto fenna bram", cooks)
+  for (turn = 0; turn < 6000; turn++) {
+    print "swap for " cards[turn % 13 + 1] "\nlook"
+    for (at = 1; at <= 13; at++) print "swap " cards[at] " with " cooks[turn % 4 + 1]
+    print (turn % 3 == 2 ? "1\n" : "1")
+  }
+}' | "$PROGRAM" --seed 1 --suppers 2000 > swapping
+[ "$(grep -c 'Supper is served' swapping)" = 2000 ]
+[ "$(grep -c 'Spoonfuls in all' swapping)" = 1 ]
+for cook in Magda Otto Fenna Bram; do grep -q "^You give $cook " swapping; done
+awk 'length > 80 || /^Otto .* not the promised/ { print; bad = 1 } END { exit bad }' swapping
