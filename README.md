@@ -56,8 +56,15 @@ For every line that's typed in a game:
   from their pantry to the pot.
 - A computer cook chooses each card and promise from their own view, which doesn't depend on what's
   in the other pantries. They make the promise that they chose, and always have a legal move.
-- No reply depends on the other pantries, except through what those cooks have added and promised.
-  Two games that look alike to you before and after a line give the same reply.
+- No reply depends on the other pantries, except through what those cooks have added and promised,
+  and which of them would swap the card that you've asked for. Two games that look alike to you
+  before and after a line give the same reply.
+- You can ask for a card just when it's your turn, you haven't asked on it yet and the villagers
+  believe you. Asking moves no card, and changes no promise or score.
+- A villager is willing just when they can spare that card and would take one of yours for it, by
+  the rules above. Only their own pantry decides the first, and only the pot which cards they'd take.
+- A swap goes through just when it's one of the standing terms, and those last until you swap or add
+  a card. It moves just the two cards agreed, and leaves the pot, the promises and the scores alone.
 - On your turn, a card of yours goes in next if you name it, or give its place among your choices.
   No other line costs the turn, and no card or promise is played for you unless you ask for it.
 - When a soup is served, each cook's score gains their own share. Scores start at 0, and nothing
@@ -66,18 +73,19 @@ For every line that's typed in a game:
 - A promise is broken, and its cook listed as a liar, just when the card that it asked for went in
   and they then took a turn without having added theirs. Otherwise it's kept once they add it, and
   until then it's open for as long as they have a turn left.
-- Otto never breaks a promise.
+- Otto never breaks a promise, whatever you swap with him.
 - Turns go round the table, and the soup is served just when every cook has had three.
 - Only an empty line goes on from a served soup. The game ends when you go on from its last supper
   or quit, and at no other line.
 - The line that ends the game gets the final tally if the last supper has been served, and only a
   goodbye if it hasn't.
 - Every other line's reply ends with the prompt. Such a line changes nothing, unless it adds a card
-  that you can add, makes a promise that's allowed or goes on from a served soup.
+  that you can add, makes a promise that's allowed, asks for a card when you may, takes a standing
+  term or goes on from a served soup.
 - Each later supper is led by the next seat, and remembers the liars of the one before.
 - However long the game is, each supper's heading has its own number and the game's length. Apart
-  from that heading, and the last supper's leading to the tally, the same table, pantry and scores
-  are told in the same words at supper 6,000 as at supper 2.
+  from that heading, and the last supper's leading to the tally, the same table, pantry, terms and
+  scores are told in the same words at supper 6,000 as at supper 2.
 
 These stop at the text: reading a line as a command, and what the prompt, the tally and the other
 screens say, are only tested. So is main.stet, which passes the lines and replies on, ends the game
@@ -93,8 +101,10 @@ they say nothing of a line that ends in a panic.
   the remarks at supper and who's named as the winner.
 - That a broken offer is shown an example, and that a change to your share is shown as zero only
   when it is zero.
+- What an answer to `swap for` says, that `look` repeats it, and the wording of each refusal. On drawn
+  games, every answer and every swap is compared with a slow model of the rules.
 - That you see the tally once if you've played every supper, and otherwise never, whether you leave
-  by an empty line, `quit` or ending the input.
+  by an empty line, `quit` or ending the input. Ctrl-C prints none.
 - That the screens of a long game have all their parts and no others, with scores of any size.
 - Which promises are allowed, and that the villagers disbelieve those who are listed as liars.
 - Which card and promise a computer cook prefers. Real games check that Otto and Fenna hint, that
@@ -108,4 +118,4 @@ In src/, recipes.stet values a soup, shapley.stet and pot.stet divide it, supper
 promises.stet and swaps.stet hold the rules of play, and villagers.stet has the computer cooks.
 game.stet turns each line into a reply, and only main.stet reads or prints. secrecy.stet proves that
 the replies hide the other pantries, numbering.stet that late suppers are told as early ones are,
-and honesty.stet that Otto keeps his word.
+bargaining.stet that only agreed cards are swapped, and honesty.stet that Otto keeps his word.
