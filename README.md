@@ -62,7 +62,7 @@ For every line that's typed in a game:
 - You can ask for a card just when it's your turn, you haven't asked on it yet and the villagers
   believe you. Asking moves no card, and changes no promise or score.
 - A villager is willing just when they can spare that card and would take one of yours for it, by
-  the rules above. Only their own pantry decides the first, and only the pot which cards they'd take.
+  the rules above. Their own pantry decides what they can spare, and the pot what they'd take.
 - A swap goes through just when it's one of the standing terms, and those last until you swap or add
   a card. It moves just the two cards agreed, and leaves the pot, the promises and the scores alone.
 - On your turn, a card of yours goes in next if you name it, or give its place among your choices.
@@ -101,8 +101,8 @@ they say nothing of a line that ends in a panic.
   the remarks at supper and who's named as the winner.
 - That a broken offer is shown an example, and that a change to your share is shown as zero only
   when it is zero.
-- What an answer to `swap for` says, that `look` repeats it, and the wording of each refusal. On drawn
-  games, every answer and every swap is compared with a slow model of the rules.
+- What an answer to `swap for` says, that `look` repeats it, and the wording of each refusal. On
+  drawn games, every answer and every swap is compared with a slow model of the rules.
 - That you see the tally once if you've played every supper, and otherwise never, whether you leave
   by an empty line, `quit` or ending the input. Ctrl-C prints none.
 - That the screens of a long game have all their parts and no others, with scores of any size.
