@@ -1,7 +1,10 @@
 # Notes
 
 ## Open questions about the spec
-None.
+- Should a veto stop Otto from keeping a promise? The veto's ticket says that the villagers don't add
+  a vetoed card, but rule 13 says that Otto never breaks a promise. They clash when his promise is
+  due on his turn and its card is vetoed. The ticket doesn't name rule 13, so the rule wins, and he
+  adds the card. To have the veto win, either he'd break his word or a veto would excuse a promise.
 
 ## Rules that must always hold
 1. My share is my average contribution over all 120 orders in which the five of us might have joined.
@@ -21,7 +24,9 @@ None.
 11. Every supper is numbered and told rightly, however long the game is.
 12. A swap moves just the two cards agreed. No card is made or lost, and the pot, the promises and
     the scores stay as they were.
-13. Otto never breaks a promise.
+13. Otto never breaks a promise, even if I veto its card.
+14. I get just one veto a supper, and it never outlasts its round.
+15. Vetoing moves no card, and changes no share or score by itself.
 
 ## Other rules
 - A share may be negative, and comes off that cook's score.
@@ -40,6 +45,7 @@ None.
 - Only Magda sets out to copy, and only the player's single best gift.
 - The player's best gift is the card that adds most to their share, counting all their helpings of
   it. Magda copies it if she holds it, hasn't added it yet and wouldn't lose by it.
+  If it's vetoed, she doesn't set out to copy the next best.
 - A promise is made before adding a card, and doesn't use up the turn. Its two cards must be in one
   combination, and the one it asks for can't be in the pot yet. A cook has one open promise at a
   time, and can't make one on their last turn.
@@ -58,7 +64,7 @@ None.
   the order of their seats, with each kind of card that they'd take, in the pantry's order. If nobody
   would, the answer says only that, whatever the reason.
 - The terms stand, and `look` ends with the answer, until the player swaps or adds a card, even
-  water. Making an offer doesn't end them.
+  water. Making an offer or a veto doesn't end them.
 - A promise stands even if its card is swapped away. A card's credit goes to whoever adds it.
 - A line whose first word is `swap` is refused for the first of these that applies, and a refusal
   doesn't count as asking:
@@ -67,6 +73,20 @@ None.
   3. It asks while the villagers disbelieve the player's promises.
   4. It asks again on the same turn.
   5. It agrees to anything but the standing terms.
+- On their turn, the player may veto any card but water, whoever holds it and whether or not it's in
+  the pot. That doesn't use up the turn, and the reply is the same whoever holds the card.
+- A veto lasts until the player's next turn begins or the soup is served. It can't be taken back, or
+  saved for another supper.
+- While a veto lasts, each villager chooses as usual from their other cards and water, and keeps the
+  vetoed one. The player may still add it. So does Otto, just when he's promised it and that's due.
+- A veto excuses no promise: if it keeps Fenna from one that's due, she has broken it. A villager may
+  still promise the vetoed card, and still counts on another cook's promise of it.
+- A veto makes no difference to who would swap what. `look` and the telling of turns don't mention it.
+- A line whose first word is `veto` is refused for the first of these that applies, and a refusal
+  doesn't spend the veto:
+  1. The soup has been served.
+  2. It isn't `veto CARD`. Water isn't a card here.
+  3. The player has already vetoed at this supper.
 - A line may be of any length.
 - A line whose first word is `offer`, and that isn't `offer CARD for CARD`, is shown an example. Once
   the soup is served, it's told so instead. Water counts as a card here, and combines with nothing.
