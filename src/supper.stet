@@ -5,6 +5,7 @@ import ./promises { Offer, Promise }
 import ./recipes { Ingredient }
 import ./shapley { Seat }
 import ./swaps { Answer, Bargain, Swap }
+import ./vetoes { Veto }
 import ./villagers { player }
 
 pub const turns_each = 3
@@ -21,6 +22,7 @@ pub data Table {
   pot: List<Gift> = [],
   promises: List<Promise> = [],
   earlier_liars: List<Seat> = [],  // These broke a promise at the supper before this one.
+  veto: Veto? = none,  // This stays after its round, since it's the only one at this supper.
 } where every promise in promises { promise.made_at <= pot.size }
 
 // Returns the cook whose turn it is, or none if the soup is ready.
@@ -90,6 +92,7 @@ proof fn turns_taken(pot: [Gift], first_cook: Seat, cook: Seat) {
 }
 
 pub type NotInPantry { pub ingredient: Ingredient }
+pub type AlreadyVetoed {}
 
 pub fn Supper.deal(edit rng: random.Rng, first_cook: Seat, earlier_liars: [Seat] = []) -> Supper {
   claim result.table == Table { first_cook, earlier_liars } and result.bargain == :unasked
@@ -163,6 +166,22 @@ pub fn Supper.promise(edit self, offer: Offer) {
   cook = @table.next_cook() else panic("the soup is ready")
   if promises.refusal(@table, cook, offer) is some(reason) { fail reason }
   @table.promises.push(Promise { cook, offer, made_at: @table.pot.size })
+}
+
+// The player vetoes a card. Nobody need hold it.
+pub fn Supper.veto(edit self, card: Ingredient) {
+  require @table.next_cook() == player, card != :water
+  claim succeeds == ((old @table).veto is none)
+  claim @pantries == old @pantries and @table == Table { ..old @table, veto: @table.veto }
+  claim @bargain == old @bargain
+  claim if fails {
+    self == old self
+  } else {
+    @table.veto == Veto { card, made_at: @table.pot.size }
+  }
+
+  if @table.veto is not none { fail AlreadyVetoed {} }
+  @table.veto = Veto { card, made_at: @table.pot.size }
 }
 
 // The player asks the table for a card.

@@ -64,3 +64,38 @@ test "a swap moves one card each way, and leaves both pantries in order" {
   expect supper.table == table
   expect supper.swap(Swap { gives: :bacon, partner: 4 }) fails :not_agreed
 }
+
+test "a veto lasts from the player's turn until their next, or until the soup is ready" {
+  var supper = dealt(1, first_cook: each(0..5))
+  turn = each(0..3)
+  while supper.table.next_cook() != 0 or supper.table.turns_left(0) > 3 - turn {
+    expect vetoes.vetoed_card(supper.table) is none
+    supper.add(:water)
+  }
+
+  supper.veto(:fish)
+  loop {
+    expect vetoes.vetoed_card(supper.table) == :fish
+    supper.add(:water)
+    if supper.table.next_cook() is none | some(0) { break }
+  }
+
+  loop {
+    expect vetoes.vetoed_card(supper.table) is none
+    if supper.table.next_cook() is none { break }
+    supper.add(:water)
+  }
+}
+
+test "a veto moves no card and leaves the turn, and there's only one a supper" {
+  var supper = dealt(1)
+  supper.veto(:fish)
+  expect supper.pantries == dealt(1).pantries and supper.table.pot.is_empty()
+
+  for _ in 0..3 {
+    before = copy supper
+    expect supper.veto(:onion) fails AlreadyVetoed {}
+    expect supper == before
+    for _ in 0..5 { supper.add(:water) }
+  }
+}
