@@ -4,6 +4,7 @@ import ./promises { Offer }
 import ./recipes { Blend, Ingredient }
 import ./shapley { Seat }
 import ./supper { Table, View }
+import ./vetoes
 
 pub const player: Seat = 0
 
@@ -71,12 +72,16 @@ pub fn choose_card(view: View) -> Ingredient {
     result == promise.offer.gives or not view.pantry.has(promise.offer.gives)
   }
 
+  // Otto never breaks a promise, so a card that he owes comes before the veto.
   villager = villager_at(view.cook)
   if villager.talk == :honest and card_owed(view) is some(card) { return card }
-  if villager.copies and card_to_copy(view) is some(card) { return card }
+
+  vetoed = vetoes.vetoed_card(view.table)
+  if villager.copies and card_to_copy(view) is some(card) and card != vetoed { return card }
 
   // Water comes last, so a card is played if it's no worse.
-  view.choices().max_by(card => appeal(view, card)) else panic("there's always water")
+  allowed = view.choices().filter(card => card != vetoed)
+  allowed.max_by(card => appeal(view, card)) else panic("there's always water")
 }
 
 fn card_to_copy(view: View) -> Ingredient? {

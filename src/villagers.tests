@@ -1,5 +1,6 @@
 import ./promises { Promise }
 import ./supper { Table }
+import ./vetoes { Veto }
 
 fn gifts_of(pairs: [(Seat, Ingredient)]) -> List<Gift> {
   pairs.map(((cook, ingredient)) => Gift { cook, ingredient })
@@ -159,4 +160,47 @@ test "only Bram refuses a swap because it would help the player" {
 
   // Chili or a second potato would each earn the player 3, but a second potato earns its cook 2.
   expect would_take(gifts_of([(cook, :potato)]), cook, offered: :chili, own: :potato)
+}
+
+// The view of a villager in the round that began with the player's veto of this card.
+fn after_veto(take view: View, card: Ingredient) -> View {
+  view.table.veto = Veto { card, made_at: 0 }
+  view
+}
+
+test "a villager passes over a vetoed card for their next best, or for water" {
+  villager = each(Villager.all)
+  view = view_for(villager, [:celery, :potato, :fish, :fish], [(0, :water)])
+  expect choose_card(after_veto(view, :fish)) == :potato
+  expect choose_card(after_veto(view, each(Ingredient.potato, Ingredient.leek))) == :fish
+  expect choose_card(after_veto(view_for(villager, [:fish], [(0, :water)]), :fish)) == :water
+}
+
+test "Magda doesn't copy a vetoed gift, or turn to the next best one" {
+  view = view_for(:magda, [:carrot, :celery, :bacon], [(0, :carrot), (0, :celery)])
+  expect choose_card(view) == :carrot
+  expect choose_card(after_veto(view, :carrot)) == :bacon
+  expect choose_card(after_veto(view, :bacon)) == :carrot
+}
+
+test "Otto adds a vetoed card if his promise of it is due, and Fenna doesn't" {
+  (villager, expected) = each((Villager.otto, Ingredient.basil), (Villager.fenna, Ingredient.water))
+  view = after_promise(view_for(villager, [:basil], [(0, :tomato)]), Int(villager) + 1)
+  expect choose_card(view) == :basil
+  expect choose_card(after_veto(view, :basil)) == expected
+}
+
+test "Otto heeds the veto if the promise isn't due, or isn't his" {
+  (gift, speaker) = each((Ingredient.water, 2), (Ingredient.tomato, 3))
+  view = after_promise(view_for(:otto, [:basil], [(0, gift)]), speaker)
+  expect choose_card(view) == :basil
+  expect choose_card(after_veto(view, :basil)) == :water
+}
+
+test "a villager may promise a vetoed card, and counts on another's promise of it" {
+  expect choose_offer(after_veto(view_for(:otto, [:onion, :basil], []), :basil), :onion)
+    == basil_for_tomato
+
+  view = after_promise(view_for(:otto, [:tomato, :onion], [(0, :water)]), 0)
+  expect choose_card(after_veto(view, :basil)) == :tomato
 }
