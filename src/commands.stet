@@ -14,6 +14,8 @@ pub type Command =
   | ask_for(Ingredient)
   | swap(Swap)
   | unclear_swap
+  | veto(Ingredient)
+  | unclear_veto
   | why(Seat)
   | look
   | cookbook
@@ -57,6 +59,8 @@ pub fn parse(line: Str) -> Command? {
       }
     }
     ["swap", ..] => :unclear_swap
+    ["veto", card] => :veto(card_named(card) else return :unclear_veto)
+    ["veto", ..] => :unclear_veto
     ["why"] => :why(player)
     ["why", cook] => :why(try seat_named(cook))
     ["look"] => :look
@@ -71,7 +75,7 @@ pub fn parse(line: Str) -> Command? {
   }
 }
 
-// Water comes from the well, so there's no card of it to swap.
+// Water comes from the well, so there's no card of it to swap or veto.
 fn card_named(word: Str) -> Ingredient? {
   card = try Ingredient.from_name(word)
   if card == :water { none } else { card }
@@ -108,6 +112,12 @@ test "agreeing to a swap names a card and a villager" {
   expect parse(" Swap  BEANS with Otto") == :swap(Swap { gives: :beans, partner: 2 })
   expect parse("swap beans with {each("", "me", "you", "leek", "otto bram")}") == :unclear_swap
   expect parse("swap {each("", "water", "1", "for", "otto")} with otto") == :unclear_swap
+}
+
+test "a veto names one card, which isn't water" {
+  expect parse(each("veto fish", "  VETO\t Fish ")) == :veto(:fish)
+  expect parse("veto {each("", "water", "pass", "1", "turnip", "fish bacon")}") == :unclear_veto
+  expect parse(each("vetoes", "add veto", "fish veto")) is none
 }
 
 test "quit has a short form" { expect parse(each("quit", "Q")) == :quit }

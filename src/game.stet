@@ -41,6 +41,7 @@ const how_to_offer: Text = "Make an offer with two cards, as in \"offer basil fo
 const how_to_swap: Text =
   "Ask with \"swap for basil\", and then agree with \"swap beans with otto\".\n"
 
+const how_to_veto: Text = "Veto one card, as in \"veto fish\".\n"
 const already_served: Text = "This soup has been served.\n"
 const farewell: Text = "You leave the stone for the next traveler.\n"
 
@@ -159,6 +160,8 @@ pub fn Game.respond(edit self, line: Str) -> Text {
     :ask_for(card) => @ask_for(card)
     :swap(swap) => @swap(swap)
     :unclear_swap => if @is_served() { already_served } else { how_to_swap }
+    :veto(card) => @veto(card)
+    :unclear_veto => if @is_served() { already_served } else { how_to_veto }
     :why(cook) => explanation.why(@supper.table.pot, cook)
     :look => if @is_served() { @serving_page() } else { @turn_page() }
     :cookbook => "{cookbook.page()}\n"
@@ -187,8 +190,9 @@ spec fn card_asked_for(line: Str, view: View) -> Ingredient? {
   }
 }
 
-// Whether a line is a move that the player can make now: a card, a promise or a part of a swap.
-// This and the next are opaque because they'd only slow down the proofs that compare two games.
+// Whether a line is a move that the player can make now: a card, a promise, a veto or a part of a
+// swap. This and the next are opaque because they'd only slow down the proofs that compare two
+// games.
 spec fn is_allowed_move(line: Str, view: View, bargain: Bargain) -> Bool {
   opaque
 
@@ -197,6 +201,7 @@ spec fn is_allowed_move(line: Str, view: View, bargain: Bargain) -> Bool {
     some(:offer(offer)) => promises.refusal(view.table, view.cook, offer) is none
     some(:ask_for(_)) => bargain == :unasked and promises.is_believed(view.table, view.cook)
     some(:swap(swap)) => swaps.is_standing(view, bargain, swap)
+    some(:veto(_)) => view.table.veto is none
     else => card_asked_for(line, view) is some(card) and view.choices().has(card)
   }
 }
@@ -289,6 +294,12 @@ fn Game.swap(edit self, swap: Swap) -> Text {
   proof swapping_stays_honest(old @supper, @supper, swap, gained)
   partner = villagers.name(swap.partner)
   "You give {partner} {swap.gives.name}, and take {gained.name}.\n\n{@turn_page()}"
+}
+
+fn Game.veto(edit self, card: Ingredient) -> Text {
+  if @is_served() { return already_served }
+  @supper.veto(card) catch _ { return "You have one veto a supper.\n" }
+  "You veto {card.name} for this round.\n"
 }
 
 // What `look` shows on the player's turn.

@@ -145,6 +145,7 @@ type Line =
   | offer(Ingredient, Ingredient)
   | ask_for(Ingredient)
   | swap(Ingredient, villagers.Villager)
+  | veto(Ingredient)
   | enter
   | why
   | other(Text)
@@ -162,6 +163,7 @@ test "no lines crash a game, cheat the scores or overflow the terminal" (
       :offer(gives, wants) => "offer {gives.name} for {wants.name}"
       :ask_for(card) => "swap for {card.name}"
       :swap(card, villager) => "swap {card.name} with {villager.name}"
+      :veto(card) => "veto {card.name}"
       :enter => ""
       :why => "why"
       :other(text) => text
@@ -825,4 +827,121 @@ test "Otto keeps his word to a player who tries to swap for the card that he's p
   }
 
   expect refused >= 10 and swapped >= 3
+}
+
+const veto_advice: Text = "Veto one card, as in \"veto fish\".\n"
+const vetoed_already: Text = "You have one veto a supper.\n"
+
+test "a veto keeps Magda from copying for one round, and the player may add the card" {
+  expect Game.new(9, 1).type_lines(["fish"]).contains("Magda adds fish.")
+
+  var game = Game.new(9, 1)
+  expect game.respond("veto fish") == "You veto fish for this round.\n{turn_prompt}"
+  expect game.respond("fish").starts_with("""
+
+    You add fish. Your share: +7.0.
+    Magda adds lemon. That makes fresh catch (+8). Your share: +4.0.
+    Otto adds beans.
+
+    """)
+  expect game.respond("onion").contains("Magda adds fish. Your share: -4.5.")
+  expect game.respond("carrot").contains("The bowls, which add up to exactly 79:")
+  expect game.respond("").contains("4.  You    11 1/2")
+}
+
+test "a refusal doesn't spend the veto, and there's no second one at that supper" {
+  var game = Game.new(256, 1)
+  page = game.respond("look")
+  for line in ["veto", "veto water", "veto 1", "veto turnip", "veto fish bacon"] {
+    expect game.respond(line) == veto_advice + turn_prompt
+  }
+
+  expect game.type_lines(["vetoes"]) == unknown
+  expect game.type_lines(["  VETO   Onion "]) == "You veto onion for this round.\n"
+  for line in ["veto onion", "veto fish"] { expect game.type_lines([line]) == vetoed_already }
+  expect game.type_lines(["veto water"]) == veto_advice
+  expect game.respond("look") == page
+  expect game.respond("onion").contains("Bram adds fish.")
+  expect game.type_lines(["veto bacon"]) == vetoed_already
+  expect game.respond("lemon").contains("Bram adds onion.")
+  expect game.type_lines(["veto leek"]) == vetoed_already
+}
+
+test "a veto ends when the soup is served, and the next supper brings another" {
+  var game = Game.new(124, 2)
+  expect game.type_lines(["bacon", "beans", "veto carrot"]) == "You veto carrot for this round.\n"
+  expect game.respond("carrot").starts_with("""
+
+    You add carrot. Your share: +4.0.
+    Magda adds celery. That makes stock (+12). Your share: +5.0.
+    Otto adds leek. That makes pottage (+6).
+    Fenna adds cream.
+    Bram adds fish. Your share: -0.5.
+
+    """)
+  for line in ["veto onion", "veto"] {
+    expect game.respond(line) == "This soup has been served.\n{supper_prompt}"
+  }
+
+  expect game.respond("").contains("Fenna adds carrot.")
+  expect game.type_lines(["veto chili"]) == "You veto chili for this round.\n"
+  expect game.respond("chili").contains("The soup is worth 61.")
+}
+
+test "the player may veto a card that they don't hold, and a villager adds it afterwards" {
+  var game = Game.new(7, 1)
+  expect game.type_lines(["veto fish"]) == "You veto fish for this round.\n"
+  expect game.respond("bacon").contains("Fenna adds onion.")
+  expect game.respond("pass").contains("Fenna adds fish. That makes brine (-6).")
+}
+
+test "a veto that isn't used can't be saved for the next supper" {
+  var game = Game.new(14, 2)
+  expect game.type_lines(["cream", "beans", "chili", "", "veto lemon"])
+    == "You veto lemon for this round.\n"
+  expect game.respond("cream").contains("Otto adds cream, as promised.")
+  expect game.type_lines(["veto fish"]) == vetoed_already
+}
+
+test "a veto ends no terms, and covers a card that's swapped to a villager" {
+  var game = Game.new(187, 1)
+  page = game.type_lines(["swap for basil", "look"])
+  expect page.contains("Magda would swap basil for your leek, tomato, bacon or fish.")
+  expect game.type_lines(["veto bacon", "look"]) == page
+  expect game.respond("swap bacon with magda").starts_with("You give Magda bacon, and take basil.")
+  expect game.respond("tomato").contains("Magda adds beans.")
+  expect game.respond("basil").contains("Magda adds bacon.")
+}
+
+test "the player may swap for a vetoed card, and add it" {
+  var game = Game.new(1540, 1)
+  expect game.type_lines(["carrot", "veto cream", "swap for cream"]) == """
+    Adding cream now would change your share by +5.0.
+    Magda would swap cream for your beans.
+    Fenna would swap cream for your beans.
+
+    """
+
+  expect game.type_lines(["swap beans with magda", "cream"])
+    .starts_with("\nYou add cream. Your share: +5.0.\nMagda adds beans.\n")
+}
+
+test "Otto keeps his word though its card is vetoed, even if it falls due after the veto" {
+  var due = Game.new(124, 1)
+  expect due.type_lines(["bacon"]).contains("Otto has promised fish, now that potato is in.")
+  expect due.type_lines(["veto fish"]) == "You veto fish for this round.\n"
+  expect due.respond("pass").contains("Otto adds fish, as promised.")
+
+  var waiting = Game.new(2, 1)
+  expect waiting.type_lines(["onion"]).contains("Otto has promised celery, if anyone adds carrot.")
+  expect waiting.type_lines(["veto celery", "carrot"]).contains("Otto adds celery, as promised.")
+}
+
+test "Fenna breaks her word if a veto keeps her from it" {
+  var game = Game.new(1540, 1)
+  expect game.type_lines(["carrot"]).contains("Fenna has promised lemon, now that fish is in.")
+  var unvetoed = copy game
+  expect unvetoed.respond("pass").contains("Fenna adds lemon, as promised.")
+  expect game.type_lines(["veto lemon", "pass"]).contains("and not the promised lemon")
+  expect promises.liars(game.supper.table) == [3]
 }
