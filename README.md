@@ -22,6 +22,11 @@ earn them more in the present pot than theirs. But Otto keeps back a card that h
 won't leave you with a better card than you had, and nobody swaps with you at a supper where you've
 broken a promise, or at the next.
 
+You have one veto a supper, and it doesn't use up your turn. Until your next turn begins or the soup
+is served, the villagers choose from their other cards and water. You may still add the card
+yourself. So will Otto if he's promised it and that's due, since he never breaks his word. A veto
+makes no difference to who would swap what.
+
 | Type | To |
 |-|-|
 | `potato` or `1` | add that card |
@@ -30,6 +35,7 @@ broken a promise, or at the next.
 | `offer` | see how to make an offer |
 | `swap for basil` | ask who would swap basil for a card of yours. You may ask once a turn |
 | `swap beans with otto` | take one of those terms, which stand until you swap or add a card |
+| `veto fish` | keep the villagers from adding fish for this round. You may name any card but water |
 | `why`, `why otto` | see how a share is worked out |
 | `look`, `cookbook`, `help` | see the table again, the flavors, or the commands |
 | an empty line | go on after a supper |

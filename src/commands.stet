@@ -33,6 +33,9 @@ pub const help: Text = """
              ask who would swap basil for a card of yours, once a turn
   swap beans with otto
              take one of those terms. Swapping doesn't use up your turn
+  veto fish  keep the villagers from adding fish until your next turn, once a
+             supper. You may still add it, and so will Otto if he's promised it
+             and that's due. Vetoing doesn't use up your turn
   why otto   see how a cook's share is worked out; why alone shows yours
   cookbook   see what combines and what clashes
   quit       leave the table

@@ -241,7 +241,7 @@ fn Game.is_served(self) -> Bool {
 fn Game.prompt(self) -> Text {
   if @is_over { return "" }
   if not @is_served() {
-    return "\nWhat will you add? (a name or a number; swap, offer, why, cookbook, help)\n"
+    return "\nWhat will you add? (a name or a number; swap, veto, offer, why, cookbook, help)\n"
   }
 
   next = if @supper_number < @supper_count { "the next supper" } else { "the final tally" }

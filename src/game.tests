@@ -37,7 +37,7 @@ test "a line that's refused doesn't cost the turn" {
 }
 
 const turn_prompt: Text =
-  "\nWhat will you add? (a name or a number; swap, offer, why, cookbook, help)\n"
+  "\nWhat will you add? (a name or a number; swap, veto, offer, why, cookbook, help)\n"
 
 const supper_prompt: Text = "\nPress Enter for the next supper, or ask why, as in \"why magda\".\n"
 const tally_prompt: Text = "\nPress Enter for the final tally, or ask why, as in \"why magda\".\n"
@@ -407,6 +407,11 @@ test "help shows both ways to use swap" {
   examples = commands.help.lines().filter_map(line => commands.parse(line))
   expect examples.any(command => command is :ask_for(_))
   expect examples.any(command => command is :swap(_))
+}
+
+test "help shows how to veto, and warns of Otto's promise" {
+  (_, some(advice)) = commands.help.cut_text("veto fish") else panic("help has no veto")
+  expect advice.contains("Otto")
 }
 
 test "every supper is numbered, and each of its turns is told once, in order" (
