@@ -792,13 +792,19 @@ fn Game.after_each_swap(self) -> List<Game> {
   swapped
 }
 
+// A game at the supper that this cook leads.
+fn led_by(leader: Seat, seed: Int) -> Game {
+  var game = Game.new(seed, 5)
+  for _ in 0..leader { _ = game.type_lines(["pass", "pass", "pass", ""]) }
+  game
+}
+
 test "every answer and swap matches the model, in a game with a swap on each turn" (
   seed: Int,
   leader: Seat,
   turns: [(u8, Pick); 3],
 ) {
-  var game = Game.new(seed, 5)
-  for _ in 0..leader { _ = game.type_lines(["pass", "pass", "pass", ""]) }
+  var game = led_by(leader, seed)
   for (choice, pick) in turns {
     swapped = game.after_each_swap()
     if not swapped.is_empty() { game = copy swapped[Int(choice) % swapped.size] }
@@ -949,4 +955,120 @@ test "Fenna breaks her word if a veto keeps her from it" {
   expect unvetoed.respond("pass").contains("Fenna adds lemon, as promised.")
   expect game.type_lines(["veto lemon", "pass"]).contains("and not the promised lemon")
   expect promises.liars(game.supper.table) == [3]
+}
+
+// Expects the villagers' turns from this one on to go as they would with no veto, had they not held
+// this card. Only a card that Otto owes is let off. `pantries` are as they were before those turns.
+fn check_turns(table: Table, first: Size, pantries: [List<Ingredient>], vetoed: Ingredient?) {
+  for turn in first..table.pot.size {
+    gift = table.pot[turn]
+    made = table.promises.filter(promise => promise.made_at < turn)
+    then = Table { ..table, pot: table.pot[..turn], promises: made, veto: none }
+    is_owed = cook_names[gift.cook] == "Otto" and made.any(promise => {
+      promise.cook == gift.cook and promise.offer.gives == vetoed and promise.standing(then) == :due
+    })
+
+    whole = View { cook: gift.cook, pantry: pantries[gift.cook], table: then }
+    others = View { ..whole, pantry: whole.pantry.filter(card => card != vetoed) }
+    expect gift.ingredient == if is_owed { vetoed } else { villagers.choose_card(others) }
+
+    spoken = table.promises.first_where(promise => promise.made_at == turn)
+    expect spoken?.offer == villagers.choose_offer(whole, gift.ingredient)
+  }
+}
+
+// Vetoes a card, and expects only the villagers' turns of this round to heed it.
+fn Game.check_veto(edit self, card: Ingredient, picks: [Pick]) {
+  before = copy self
+  expect @respond("veto {card.name}") == "You veto {card.name} for this round.\n{turn_prompt}"
+  expect @pantries() == before.pantries() and @scores == before.scores
+  expect @supper.table.pot == before.supper.table.pot
+
+  for round, pick in picks {
+    expect @type_lines(["veto {card.name}"]) == vetoed_already
+    pantries = @pantries()
+    first = @supper.table.pot.size + 1
+    expect not @play(pick).trim_suffix(turn_prompt).contains("veto")
+    check_turns(@supper.table, first, pantries, vetoed: if round == 0 { card } else { none })
+  }
+
+  expect @is_served() and not promises.liars(@supper.table).has(2)
+}
+
+test "any veto on any turn takes just that card from the villagers' choices, for just that round" (
+  seed: Int,
+  leader: Seat,
+  picks: Picks,
+) {
+  var game = led_by(leader, seed)
+  for turn, pick in picks {
+    for card in real_cards {
+      var tried = copy game
+      tried.check_veto(card, picks[turn..])
+    }
+
+    _ = game.play(pick)
+  }
+}
+
+test "a veto changes nothing that's shown on that turn, nor who would swap what" (
+  seed: Int,
+  leader: Seat,
+  picks: Picks,
+  cards: [Ingredient; 3],
+) {
+  var game = led_by(leader, seed)
+  for turn, pick in picks {
+    for wanted in real_cards {
+      var plain = copy game, vetoing = copy game
+      _ = vetoing.respond("veto {cards[turn].name}")
+      for line in ["swap for {wanted.name}", "look", "swap {cards[turn].name} with otto"] {
+        expect vetoing.respond(line) == plain.respond(line)
+      }
+    }
+
+    _ = game.play(pick)
+  }
+}
+
+test "a veto on the player's last turn doesn't reach those who lead the next supper" {
+  for seed in 0..10 {
+    var plain = Game.new(seed, 2)
+    _ = plain.type_lines(["pass", "pass"])
+    for card in real_cards {
+      var vetoing = copy plain
+      _ = vetoing.type_lines(["veto {card.name}", "pass", ""])
+
+      // Each of the four has played one card, which goes back to show what they chose from.
+      var pantries = vetoing.pantries()
+      for gift in vetoing.supper.table.pot { pantries[gift.cook].push(gift.ingredient) }
+      check_turns(vetoing.supper.table, 0, pantries, vetoed: none)
+    }
+  }
+}
+
+test "Otto keeps his word to a player who vetoes the card that he's promised" {
+  var kept = 0
+  for seed in 0..30 {
+    var game = Game.new(seed, 5)
+    while not game.is_over {
+      while not game.is_served() {
+        view = game.supper.view(player)
+        made = promises.open_promises(view.table).first_where(made => made.cook == 2) else {
+          _ = game.respond("1")
+          continue
+        }
+
+        Offer { gives, wants } = made.offer
+        is_vetoed = game.respond("veto {gives.name}").starts_with("You veto")
+        told = game.respond(if view.pantry.has(wants) { wants.name } else { "1" })
+        if is_vetoed and told.contains("Otto adds {gives.name}, as promised") { kept += 1 }
+      }
+
+      expect not promises.liars(game.supper.table).has(2)
+      _ = game.respond("")
+    }
+  }
+
+  expect kept >= 10
 }

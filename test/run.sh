@@ -62,3 +62,21 @@ awk 'BEGIN {
 [ "$(grep -c 'Spoonfuls in all' swapping)" = 1 ]
 for cook in Magda Otto Fenna Bram; do grep -q "^You give $cook " swapping; done
 awk 'length > 80 || /^Otto .* not the promised/ { print; bad = 1 } END { exit bad }' swapping
+
+# So does one with a try for a veto on every turn. One a supper is allowed, and in its round nobody
+# but the player adds that card, unless it's Otto and he has promised it.
+awk 'BEGIN {
+  split("onion carrot celery potato leek tomato basil beans chili bacon fish cream lemon", cards)
+  for (turn = 0; turn < 6000; turn++) {
+    print (turn % 3 < int(turn / 3) % 3 ? "veto" : "veto " cards[turn % 13 + 1])
+    print (turn % 3 == 2 ? "1\n" : "1")
+  }
+}' | "$PROGRAM" --seed 1 --suppers 2000 > vetoing
+[ "$(grep -c 'Supper is served' vetoing)" = 2000 ]
+[ "$(grep -c '^You veto' vetoing)" = 2000 ]
+[ "$(grep -c 'Spoonfuls in all' vetoing)" = 1 ]
+awk '/^You veto/ { card = $3 }
+  /^Your pantry|Supper is served/ { card = "" }
+  card != "" && $0 ~ "^[A-Z][a-z]+ adds " card && !/^Otto adds [a-z]+, as promised/ { print; bad = 1 }
+  length > 80 || /^Otto .* not the promised/ { print; bad = 1 }
+  END { exit bad }' vetoing
