@@ -1,5 +1,5 @@
 // A whole game. It takes the player's lines and returns what to print, and uses no ports.
-part bargaining, honesty, numbering, secrecy
+part bargaining, honesty, numbering, secrecy, vetoing
 
 import random
 import ./commands
@@ -14,6 +14,7 @@ import ./shapley { Seat }
 import ./supper { Supper, Table, View, everyone_gets_three_turns, is_exchanged, is_swapped }
 import ./swaps { Bargain, Swap }
 import ./turn_screen
+import ./vetoes
 import ./villagers { player }
 
 pub type SupperCount = Int where it >= 1, "has to be at least 1"
@@ -329,6 +330,7 @@ fn play_villagers(edit supper: Supper) {
   claim is_waiting(supper) and otto_is_honest(supper)
   claim supper.table.first_cook == (old supper).table.first_cook
   claim supper.table.earlier_liars == (old supper).table.earlier_liars
+  claim supper.table.veto == (old supper).table.veto
   claim is_start_of((old supper).table.pot, supper.table.pot)
   claim supper.bargain == :unasked or supper == old supper
   claim if (old supper).table.pot.is_empty() { supper.table.next_cook() == player }

@@ -35,6 +35,7 @@ pub fn only_the_headings_differ(edit a: Game, edit b: Game, line: Str) -> ProofO
     unfold Game.next_supper
     unfold Game.offer
     unfold Game.swap
+    unfold Game.veto
   }
 
   spec were_alike = differ_only_in_numbers(a, b)

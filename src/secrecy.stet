@@ -33,6 +33,7 @@ pub fn replies_hide_other_pantries(edit a: Game, edit b: Game, line: Str) -> Pro
     unfold Game.next_supper
     unfold Game.offer
     unfold Game.swap
+    unfold Game.veto
   }
 
   spec were_alike = look_alike(a, b)

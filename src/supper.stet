@@ -62,6 +62,11 @@ pub type Supper {
   claim @table.pot.size <= 15
   claim every turn, gift in @table.pot { gift.cook == (@table.first_cook + turn) % 5 }
 
+  // A veto was made on one of the player's turns.
+  claim if @table.veto is some(veto) {
+    veto.made_at <= @table.pot.size and (@table.first_cook + veto.made_at) % 5 == player
+  }
+
   // Terms only stand on the player's turn, and while those who gave them can spare the card.
   claim if @bargain is :answered(answer) {
     @table.next_cook() == player and every cook in 1..5 {

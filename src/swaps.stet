@@ -3,6 +3,7 @@ import ./promises
 import ./recipes { Ingredient }
 import ./shapley { Seat }
 import ./supper { Table, View }
+import ./vetoes { Veto }
 import ./villagers { player }
 
 // All that the player learns of the other pantries by asking: which seats would swap the card.
@@ -45,6 +46,12 @@ pub spec fn would_swap(theirs: View, mine: View, wanted: Ingredient) -> Bool {
     and any card in mine.pantry {
       villagers.would_take(mine.table.pot, theirs.cook, card, wanted)
     }
+}
+
+pub proof fn veto_sways_no_swap(theirs: View, mine: View, wanted: Ingredient, veto: Veto?) {
+  spec their_view = View { ..theirs, table: Table { ..theirs.table, veto } }
+  spec my_view = View { ..mine, table: Table { ..mine.table, veto } }
+  claim would_swap(their_view, my_view, wanted) == would_swap(theirs, mine, wanted)
 }
 
 // The card that the player would get by a swap, or none if it isn't one of the standing terms.

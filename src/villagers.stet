@@ -72,6 +72,11 @@ pub fn choose_card(view: View) -> Ingredient {
     result == promise.offer.gives or not view.pantry.has(promise.offer.gives)
   }
 
+  // That's the only way in which a villager adds a vetoed card.
+  claim if result == vetoes.vetoed_card(view.table) {
+    name(view.cook) == "Otto" and due.any(promise => promise.offer.gives == result)
+  }
+
   // Otto never breaks a promise, so a card that he owes comes before the veto.
   villager = villager_at(view.cook)
   if villager.talk == :honest and card_owed(view) is some(card) { return card }
