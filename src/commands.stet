@@ -34,8 +34,8 @@ pub const help: Text = """
   swap beans with otto
              take one of those terms. Swapping doesn't use up your turn
   veto fish  keep the villagers from adding fish until your next turn, once a
-             supper. You may still add it, and so will Otto if he's promised it
-             and that's due. Vetoing doesn't use up your turn
+             supper. You may still add it, and Otto will if he'd otherwise
+             break a promise. Vetoing doesn't use up your turn
   why otto   see how a cook's share is worked out; why alone shows yours
   cookbook   see what combines and what clashes
   quit       leave the table
