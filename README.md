@@ -71,6 +71,11 @@ For every line that's typed in a game:
   the rules above. Their own pantry decides what they can spare, and the pot what they'd take.
 - A swap goes through just when it's one of the standing terms, and those last until you swap or add
   a card. It moves just the two cards agreed, and leaves the pot, the promises and the scores alone.
+- Each supper begins with no veto. Your first goes through, and then no line changes it or adds
+  another. Vetoing moves no card, and leaves the pot, the promises, the terms and the scores alone.
+- A veto holds until your next turn begins or the soup is served, and no longer. While it holds, no
+  villager adds that card, except Otto when his promise of it is due. It makes no difference to who
+  is willing to swap.
 - On your turn, a card of yours goes in next if you name it, or give its place among your choices.
   No other line costs the turn, and no card or promise is played for you unless you ask for it.
 - When a soup is served, each cook's score gains their own share. Scores start at 0, and nothing
@@ -79,7 +84,7 @@ For every line that's typed in a game:
 - A promise is broken, and its cook listed as a liar, just when the card that it asked for went in
   and they then took a turn without having added theirs. Otherwise it's kept once they add it, and
   until then it's open for as long as they have a turn left.
-- Otto never breaks a promise, whatever you swap with him.
+- Otto never breaks a promise, whatever you swap with him or veto.
 - Turns go round the table, and the soup is served just when every cook has had three.
 - Only an empty line goes on from a served soup. The game ends when you go on from its last supper
   or quit, and at no other line.
@@ -87,11 +92,11 @@ For every line that's typed in a game:
   goodbye if it hasn't.
 - Every other line's reply ends with the prompt. Such a line changes nothing, unless it adds a card
   that you can add, makes a promise that's allowed, asks for a card when you may, takes a standing
-  term or goes on from a served soup.
+  term, makes the supper's first veto or goes on from a served soup.
 - Each later supper is led by the next seat, and remembers the liars of the one before.
 - However long the game is, each supper's heading has its own number and the game's length. Apart
-  from that heading, and the last supper's leading to the tally, the same table, pantry, terms and
-  scores are told in the same words at supper 6,000 as at supper 2.
+  from that heading, and the last supper's leading to the tally, the same table, pantry, terms, veto
+  and scores are told in the same words at supper 6,000 as at supper 2.
 
 These stop at the text: reading a line as a command, and what the prompt, the tally and the other
 screens say, are only tested. So is main.stet, which passes the lines and replies on, ends the game
@@ -109,6 +114,8 @@ they say nothing of a line that ends in a panic.
   when it is zero.
 - What an answer to `swap for` says, that `look` repeats it, and the wording of each refusal. On
   drawn games, every answer and every swap is compared with a slow model of the rules.
+- What a veto and its refusals say, and that `look` and the turns don't mention it. On drawn games,
+  every veto on every turn is tried, and the villagers have to choose as if they didn't hold the card.
 - That you see the tally once if you've played every supper, and otherwise never, whether you leave
   by an empty line, `quit` or ending the input. Ctrl-C prints none.
 - That the screens of a long game have all their parts and no others, with scores of any size.
@@ -121,7 +128,8 @@ The shares are also compared with a slow model that walks through the 120 orders
 
 ## The code
 In src/, recipes.stet values a soup, shapley.stet and pot.stet divide it, supper.stet,
-promises.stet and swaps.stet hold the rules of play, and villagers.stet has the computer cooks.
-game.stet turns each line into a reply, and only main.stet reads or prints. secrecy.stet proves that
-the replies hide the other pantries, numbering.stet that late suppers are told as early ones are,
-bargaining.stet that only agreed cards are swapped, and honesty.stet that Otto keeps his word.
+promises.stet, swaps.stet and vetoes.stet hold the rules of play, and villagers.stet has the computer
+cooks. game.stet turns each line into a reply, and only main.stet reads or prints. secrecy.stet
+proves that the replies hide the other pantries, numbering.stet that late suppers are told as early
+ones are, bargaining.stet that only agreed cards are swapped, vetoing.stet that there's one veto a
+supper, for one round, and honesty.stet that Otto keeps his word.
