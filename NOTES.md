@@ -81,7 +81,8 @@
   vetoed one. The player may still add it. So does Otto, just when he's promised it and that's due.
 - A veto excuses no promise: if it keeps Fenna from one that's due, she has broken it. A villager may
   still promise the vetoed card, and still counts on another cook's promise of it.
-- A veto makes no difference to who would swap what. `look` and the telling of turns don't mention it.
+- A veto makes no difference to who would swap what. `look` and the telling of turns don't mention
+  it.
 - A line whose first word is `veto` is refused for the first of these that applies, and a refusal
   doesn't spend the veto:
   1. The soup has been served.

@@ -115,7 +115,8 @@ they say nothing of a line that ends in a panic.
 - What an answer to `swap for` says, that `look` repeats it, and the wording of each refusal. On
   drawn games, every answer and every swap is compared with a slow model of the rules.
 - What a veto and its refusals say, and that `look` and the turns don't mention it. On drawn games,
-  every veto on every turn is tried, and the villagers have to choose as if they didn't hold the card.
+  every veto on every turn is tried, and the villagers have to choose as if they didn't hold the
+  card.
 - That you see the tally once if you've played every supper, and otherwise never, whether you leave
   by an empty line, `quit` or ending the input. Ctrl-C prints none.
 - That the screens of a long game have all their parts and no others, with scores of any size.
