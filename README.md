@@ -50,12 +50,10 @@ For every pot:
 - The order of adding ingredients never alters a share.
 - A cook's credits for the flavors add up to their share, and the credits for a flavor add up to its
   worth. Nobody has credit for a flavor that's worth nothing in the soup.
-- What a cook adds in each of the five places in the line averages to their share.
+- What a cook adds by arriving first, second, third, fourth or last averages to their share.
+- Working out a share always finishes, and never crashes.
 
-These take what a soup is worth as given. `stet prove --list-claims` says that no trial run met
-most of the lemmas in pot.stet. That's because a trial is cut short before it has worked out one
-share. They aren't empty: working out a share is proved always to finish without a panic, and each
-lemma that has a condition is used to prove a plain case that meets it.
+These take what a soup is worth as given.
 
 For every line that's typed in a game:
 - A cook can add water or a card that they hold, and nothing else. Adding one moves just that card
@@ -71,19 +69,20 @@ For every line that's typed in a game:
   the rules above. Their own pantry decides what they can spare, and the pot what they'd take.
 - A swap goes through just when it's one of the standing terms, and those last until you swap or add
   a card. It moves just the two cards agreed, and leaves the pot, the promises and the scores alone.
-- Each supper begins with no veto. Your first goes through, and then no line changes it or adds
-  another. Vetoing moves no card, and leaves the pot, the promises, the terms and the scores alone.
-- A veto holds until your next turn begins or the soup is served, and no longer. While it holds, no
-  villager adds that card, except Otto when his promise of it is due. It makes no difference to who
-  is willing to swap.
+- Each supper is dealt with no veto. Your first goes through, and you can't change it or make a
+  second. Vetoing moves no card, and leaves the pot, the promises, the terms and the scores alone.
+- A veto holds until your next turn begins or the soup is served. Until then no villager adds that
+  card, except Otto when his promise of it is due. That they're free to add it again afterwards is
+  only tested.
+- A veto makes no difference to who is willing to swap.
 - On your turn, a card of yours goes in next if you name it, or give its place among your choices.
   No other line costs the turn, and no card or promise is played for you unless you ask for it.
 - When a soup is served, each cook's score gains their own share. Scores start at 0, and nothing
   else changes them.
-- `why` hands the explanation the present pot, and the cook whom the line was read as naming.
-- A promise is broken, and its cook listed as a liar, just when the card that it asked for went in
-  and they then took a turn without having added theirs. Otherwise it's kept once they add it, and
-  until then it's open for as long as they have a turn left.
+- `why` answers for the cook whom you name, and for the pot as it is now.
+- A cook breaks a promise, and is listed as a liar, just when the card that they asked for goes in
+  and they end their next turn without having added theirs. Otherwise the promise is kept when they
+  add their card. Until then it's open, as long as they have a turn left.
 - Otto never breaks a promise, whatever you swap with him or veto.
 - Turns go round the table, and the soup is served just when every cook has had three.
 - Only an empty line goes on from a served soup. The game ends when you go on from its last supper
@@ -94,14 +93,14 @@ For every line that's typed in a game:
   that you can add, makes a promise that's allowed, asks for a card when you may, takes a standing
   term, makes the supper's first veto or goes on from a served soup.
 - Each later supper is led by the next seat, and remembers the liars of the one before.
-- However long the game is, each supper's heading has its own number and the game's length. Apart
-  from that heading, and the last supper's leading to the tally, the same table, pantry, terms, veto
-  and scores are told in the same words at supper 6,000 as at supper 2.
+- However long the game is, each supper's heading has its own number and the game's length. The same
+  position and scores are told in the same words at supper 6,000 as at supper 2. Only the heading
+  differs, and the way that the last supper leads to the tally.
 
-These stop at the text: reading a line as a command, and what the prompt, the tally and the other
-screens say, are only tested. So is main.stet, which passes the lines and replies on, ends the game
-when the input ends, and prints the seed once you've left. Apart from the computer cooks' moves,
-they say nothing of a line that ends in a panic.
+These proofs don't cover how a line is read as a command, or what the prompt, the tally and the
+other screens say. Those are only tested. So is main.stet, which passes the lines and replies on,
+ends the game when the input ends, and prints the seed once you've left. The proofs rule out a crash
+in a computer cook's move, but not in the rest of a reply.
 
 ## What's only tested
 - That a soup is worth what the printed cookbook says, and that the deal is fair.
@@ -115,8 +114,8 @@ they say nothing of a line that ends in a panic.
 - What an answer to `swap for` says, that `look` repeats it, and the wording of each refusal. On
   drawn games, every answer and every swap is compared with a slow model of the rules.
 - What a veto and its refusals say, and that `look` and the turns don't mention it. On drawn games,
-  every veto on every turn is tried, and the villagers have to choose as if they didn't hold the
-  card.
+  every veto on every turn is tried. The villagers have to choose as if they didn't hold the card
+  for that round, and as usual after it.
 - That you see the tally once if you've played every supper, and otherwise never, whether you leave
   by an empty line, `quit` or ending the input. Ctrl-C prints none.
 - That the screens of a long game have all their parts and no others, with scores of any size.
@@ -134,3 +133,7 @@ cooks. game.stet turns each line into a reply, and only main.stet reads or print
 proves that the replies hide the other pantries, numbering.stet that late suppers are told as early
 ones are, bargaining.stet that only agreed cards are swapped, vetoing.stet that there's one veto a
 supper, for one round, and honesty.stet that Otto keeps his word.
+
+`stet prove --list-claims` says that no trial run met most of the lemmas in pot.stet. That's only
+because a trial is cut short before it has worked out one share. Each lemma there that has a
+condition is used to prove a plain case that meets it, so none is empty.
