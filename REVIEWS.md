@@ -40,3 +40,33 @@ program has neither.
   its round" is proved of the veto, but only tested of the villagers. Five tests catch this slip.
 - The first supper's veto is spent before the player's first line. It's proved only that a supper is
   dealt with no veto, and that each later one begins with none.
+
+## 2027-01-09: a second look, where the first didn't go (3a91306)
+**No bug found.** The two questions above are still open.
+
+### What was tried
+- Whether what the game says is true. The first review's model took its wording from the code, so
+  this time a checker read only the screen, and took the worths from `cookbook`. It played 3,000
+  games of seven suppers with random, best, worst and copied cards, and often aimed its vetoes and
+  17,367 swaps at promised cards. It checked each preview, "wants" note and swap term, whom the
+  villagers blame, who is said to have kept or broken a promise and who is disbelieved. It also
+  checked `why`'s best and worst company, the credits, the remarks at supper and the tally, and that
+  the pot and the player's pantry never hold more of a card than the deck does.
+- The tickets' "all else is unchanged", against builds from before the veto (8dab26c) and before
+  swaps (e653f72). In 1,000 drawn games each, only the prompt differed (`help` wasn't typed). In
+  1,000 more, asking for a card on every turn, with refused vetoes and swaps, changed no move.
+- A real terminal: Ctrl-D and Ctrl-C before and after the last supper, Ctrl-D in mid-line, arrow and
+  erase keys, pasted moves, stopping and resuming, and a hangup. Also nonblocking input, a slow
+  nonblocking output, input a byte at a time, a folder as the input, and an empty environment.
+- Seeds. For 200 unseeded games, the printed seed replayed the game exactly. Over 20,000 seeds in a
+  row, the player's first pantry fits the deck, and neighboring seeds deal no more alike than
+  others.
+- Near misses such as `veto fish.`, `swap beans for fish` and `offer cream for lemon` are refused.
+  200,000 lines on a single turn took under a second.
+
+### For the owner to decide
+1. **The game doesn't warn that a bluff also costs you your swaps.** `help` says only "You may
+   bluff, but then nobody believes you at the next supper". With `--seed 3 --suppers 1`, type
+   `offer basil for tomato`, `celery`, `potato`, `swap for fish`. The reply is "Nobody will swap with
+   you, after your broken promise.", though there's no next supper. That's the ticket's rule, and
+   README.md gives it, so it isn't a bug. Should `help` give it too?
