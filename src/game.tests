@@ -940,12 +940,65 @@ test "the player may swap for a vetoed card, and add it" {
 test "Otto keeps his word though its card is vetoed, even if it falls due after the veto" {
   var due = Game.new(124, 1)
   expect due.type_lines(["bacon"]).contains("Otto has promised fish, now that potato is in.")
-  expect due.type_lines(["veto fish"]) == "You veto fish for this round.\n"
+  expect due.type_lines(["veto fish"])
+    == "You veto fish for this round.\nOtto will still add fish, as he promised.\n"
   expect due.respond("pass").contains("Otto adds fish, as promised.")
 
   var waiting = Game.new(2, 1)
   expect waiting.type_lines(["onion"]).contains("Otto has promised celery, if anyone adds carrot.")
   expect waiting.type_lines(["veto celery", "carrot"]).contains("Otto adds celery, as promised.")
+}
+
+test "a veto's reply warns that Otto will add the card if the one that he asked for goes in" {
+  var game = Game.new(119, 1)
+  expect game.type_lines(["celery", "veto beans"]) == """
+    You veto beans for this round.
+    Otto will still add beans, as he promised, if chili goes in before his turn.
+
+    """
+
+  expect game.respond("beans").contains("Otto adds beans, as promised. Your share: -6.5.")
+}
+
+test "Otto heeds the veto if that card doesn't go in, and Fenna's like promise gets no warning" {
+  var game = Game.new(2, 1)
+  expect game.type_lines(["onion"]).contains("Fenna has promised celery, if anyone adds carrot.")
+  expect game.type_lines(["veto celery"]) == """
+    You veto celery for this round.
+    Otto will still add celery, as he promised, if carrot goes in before his turn.
+
+    """
+
+  expect not game.respond("beans").contains("adds celery")
+}
+
+test "neither look nor a refused veto repeats the warning" {
+  var game = Game.new(124, 1)
+  page = game.type_lines(["bacon", "look"])
+  expect game.type_lines(["veto fish", "look"]) == page
+  expect game.type_lines(["veto fish"]) == vetoed_already
+}
+
+test "there's no warning for Fenna's promise, or for the card that Otto asked for" {
+  var fennas = Game.new(1, 2)
+  expect fennas.type_lines(["carrot"]).contains("Fenna has promised fish, now that lemon is in.")
+  expect fennas.type_lines(["veto fish"]) == "You veto fish for this round.\n"
+
+  var asked_for = Game.new(119, 1)
+  expect asked_for.type_lines(["celery", "veto chili"]) == "You veto chili for this round.\n"
+  expect asked_for.respond("beans").contains("Magda adds basil.\nOtto adds onion.\n")
+}
+
+test "there's no warning for a promise that Otto has kept, or that has lapsed" {
+  var kept = Game.new(13, 1)
+  expect kept.type_lines(["1", "1"]).contains("Otto adds carrot, as promised.")
+  expect kept.type_lines(["veto carrot"]) == "You veto carrot for this round.\n"
+
+  var lapsed = Game.new(24, 2)
+  expect lapsed.type_lines(["1", "1", "1", "", "1"])
+    .contains("Otto has promised tomato, if anyone adds basil.")
+  expect lapsed.type_lines(["1", "veto tomato"]) == "You veto tomato for this round.\n"
+  expect lapsed.respond("basil").contains("-1.0.\n\n----- Supper is served -----\n")
 }
 
 test "Fenna breaks her word if a veto keeps her from it" {
