@@ -1,5 +1,5 @@
 // A whole game. It takes the player's lines and returns what to print, and uses no ports.
-part bargaining, honesty, numbering, secrecy, vetoing
+part bargaining, honesty, numbering, secrecy, vetoing, warning
 
 import random
 import ./commands

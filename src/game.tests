@@ -1030,10 +1030,21 @@ fn check_turns(table: Table, first: Size, pantries: [List<Ingredient>], vetoed: 
   }
 }
 
+// The warning that a veto should get, worked out from just the page that the player can see.
+fn warning_for(card: Ingredient, page: Str) -> Text {
+  start = "Otto has promised {card.name}, "
+  terms = page.lines().first_where(line => line.starts_with(start)) else return ""
+  will_add = "Otto will still add {card.name}, as he promised"
+  (_, some(wanted)) = terms.cut_text("if anyone adds ") else return "{will_add}.\n"
+  "{will_add}, if {wanted.trim_suffix(".")} goes in before his turn.\n"
+}
+
 // Vetoes a card, and expects only the villagers' turns of this round to heed it.
 fn Game.check_veto(edit self, card: Ingredient, picks: [Pick]) {
   before = copy self
-  expect @respond("veto {card.name}") == "You veto {card.name} for this round.\n{turn_prompt}"
+  warning = warning_for(card, page: @respond("look"))
+  expect @respond("veto {card.name}")
+    == "You veto {card.name} for this round.\n{warning}{turn_prompt}"
   expect @pantries() == before.pantries() and @scores == before.scores
   expect @supper.table.pot == before.supper.table.pot
 
@@ -1058,6 +1069,45 @@ test "any veto on any turn takes just that card from the villagers' choices, for
     for card in real_cards {
       var tried = copy game
       tried.check_veto(card, picks[turn..])
+    }
+
+    _ = game.play(pick)
+  }
+}
+
+// The villagers who a veto's reply says will add the card, given how its round went.
+fn foretold(reply: Str, card: Ingredient, round: [Gift]) -> List<Int> {
+  var cooks = List<Int>()
+  for line in reply.lines() {
+    (name, some(terms)) = line.cut_text(" will still add {card.name}, as he promised") else continue
+    cook = cook_names.find(name) else panic("no such cook: {name}")
+    is_met = round.any(gift => {
+      gift.cook < cook and terms == ", if {gift.ingredient.name} goes in before his turn."
+    })
+
+    if terms == "." or is_met { cooks.push(cook) }
+  }
+
+  cooks
+}
+
+test "a villager adds a vetoed card in its round just when the reply said so, whatever I add" (
+  seed: Int,
+  leader: Seat,
+  picks: Picks,
+) {
+  var game = led_by(leader, seed)
+  for pick in picks {
+    for card in real_cards {
+      var vetoing = copy game
+      reply = vetoing.respond("veto {card.name}")
+      for choice in game.supper.view(player).choices() {
+        var played = copy vetoing
+        _ = played.respond(choice.name)
+        round = played.supper.table.pot[game.supper.table.pot.size..]
+        added = round[1..].filter(gift => gift.ingredient == card)
+        expect added.map(gift => Int(gift.cook)) == foretold(reply, card, round)
+      }
     }
 
     _ = game.play(pick)

@@ -80,3 +80,14 @@ awk '/^You veto/ { card = $3 }
   card != "" && $0 ~ "^[A-Z][a-z]+ adds " card && !/^Otto adds [a-z]+, as promised/ { print; bad = 1 }
   length > 80 || /^Otto .* not the promised/ { print; bad = 1 }
   END { exit bad }' vetoing
+
+# Otto adds the card in that round just when the reply said that he would, and it often does say so.
+awk '/^You veto/ { card = $3; wanted = ""; is_foretold = 0; is_added = 0 }
+  /^Otto will still add/ { if ($9 == "if") wanted = $10; else is_foretold = 1 }
+  wanted != "" && $0 ~ "^(You add|Magda adds) " wanted { is_foretold = 1 }
+  card != "" && $0 ~ "^Otto adds " card { is_added = 1; added++ }
+  card != "" && /^Your pantry|Supper is served/ {
+    if (is_added != is_foretold) { print "the reply to a veto was untrue, before line " NR; bad = 1 }
+    card = ""
+  }
+  END { exit bad || added < 10 }' vetoing
