@@ -27,6 +27,9 @@
 13. Otto never breaks a promise, even if I veto its card.
 14. I get just one veto a supper, and it never outlasts its round.
 15. Vetoing moves no card, and changes no share or score by itself.
+16. A villager adds a card that I've vetoed, within its round, just when the veto's reply said that
+    he would.
+17. A veto's reply tells me nothing of a hidden pantry that I couldn't already see.
 
 ## Other rules
 - A share may be negative, and comes off that cook's score.
@@ -75,6 +78,9 @@
   5. It agrees to anything but the standing terms.
 - On their turn, the player may veto any card but water, whoever holds it and whether or not it's in
   the pot. That doesn't use up the turn, and the reply is the same whoever holds the card.
+- If a veto goes through while Otto has an open promise to add that card, the reply's second line
+  says that he will still add it. Unless the promise is due, it names the card that has to go in
+  before his turn. No other promise gets a warning, and nor does a refused veto.
 - A veto lasts until the player's next turn begins or the soup is served. It can't be taken back, or
   saved for another supper.
 - While a veto lasts, each villager chooses as usual from their other cards and water, and keeps the

@@ -24,8 +24,8 @@ broken a promise, or at the next.
 
 You have one veto a supper, and it doesn't use up your turn. Until your next turn begins or the soup
 is served, the villagers choose from their other cards and water. You may still add the card
-yourself, and Otto will if he'd otherwise break a promise. A veto makes no difference to who would
-swap what.
+yourself, and Otto will if he'd otherwise break a promise. The reply to your veto warns you of that.
+A veto makes no difference to who would swap what.
 
 | Type | To |
 |-|-|

@@ -300,7 +300,7 @@ fn Game.swap(edit self, swap: Swap) -> Text {
 fn Game.veto(edit self, card: Ingredient) -> Text {
   if @is_served() { return already_served }
   @supper.veto(card) catch _ { return "You have one veto a supper.\n" }
-  "You veto {card.name} for this round.\n"
+  "You veto {card.name} for this round.\n{turn_screen.veto_warning(@supper.table, card)}"
 }
 
 // What `look` shows on the player's turn.

@@ -6,7 +6,7 @@ import ./recipes { Blend, Ingredient }
 import ./shapley { Seat, everybody }
 import ./supper { Table, View, turns_each }
 import ./swaps { Answer }
-import ./villagers { name, player }
+import ./villagers { name, player, villager_at }
 import ./words { indented, listed, rounded, signed, signed_change }
 
 pub fn page(view: View) -> Text {
@@ -27,6 +27,17 @@ pub fn answer_text(view: View, answer: Answer) -> Text {
   }
 
   lines
+}
+
+// An honest cook's word outranks a veto, so the player is told if one has promised the vetoed card.
+pub fn veto_warning(table: Table, card: Ingredient) -> Text {
+  promise = promises.open_promises(table).first_where(made => {
+    made.cook != player and villager_at(made.cook).talk == :honest and made.offer.gives == card
+  }) else return ""
+
+  warning = "{name(promise.cook)} will still add {card.name}, as he promised"
+  if promise.standing(table) == :due { return "{warning}.\n" }
+  "{warning}, if {promise.offer.wants.name} goes in before his turn.\n"
 }
 
 fn share_change(view: View, card: Ingredient) -> Int {
