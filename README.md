@@ -74,6 +74,8 @@ For every line that's typed in a game:
 - A veto holds until your next turn begins or the soup is served. Until then no villager adds that
   card, except Otto when his promise of it is due. That they're free to add it again afterwards is
   only tested.
+- A villager adds a vetoed card in its round just when the veto's reply said that he would, whatever
+  you offer, swap or add after it.
 - A veto makes no difference to who is willing to swap.
 - On your turn, a card of yours goes in next if you name it, or give its place among your choices.
   No other line costs the turn, and no card or promise is played for you unless you ask for it.
@@ -98,9 +100,9 @@ For every line that's typed in a game:
   differs, and the way that the last supper leads to the tally.
 
 These proofs don't cover how a line is read as a command, or what the prompt, the tally and the
-other screens say. Those are only tested. So is main.stet, which passes the lines and replies on,
-ends the game when the input ends, and prints the seed once you've left. The proofs rule out a crash
-in a computer cook's move, but not in the rest of a reply.
+other screens say, apart from a veto's warning. Those are only tested. So is main.stet, which passes
+the lines and replies on, ends the game when the input ends, and prints the seed once you've left.
+The proofs rule out a crash in a computer cook's move, but not in the rest of a reply.
 
 ## What's only tested
 - That a soup is worth what the printed cookbook says, and that the deal is fair.
@@ -113,9 +115,10 @@ in a computer cook's move, but not in the rest of a reply.
   when it is zero.
 - What an answer to `swap for` says, that `look` repeats it, and the wording of each refusal. On
   drawn games, every answer and every swap is compared with a slow model of the rules.
-- What a veto and its refusals say, and that `look` and the turns don't mention it. On drawn games,
-  every veto on every turn is tried. The villagers have to choose as if they didn't hold the card
-  for that round, and as usual after it.
+- The rest of what a veto and its refusals say, and that `look` and the turns don't mention it. On
+  drawn games, every veto on every turn is tried. It has to warn of just the promise of Otto's that
+  `look` shows. The villagers have to choose as if they didn't hold the card for that round, and as
+  usual after it.
 - That you see the tally once if you've played every supper, and otherwise never, whether you leave
   by an empty line, `quit` or ending the input. Ctrl-C prints none.
 - That the screens of a long game have all their parts and no others, with scores of any size.
@@ -132,7 +135,8 @@ promises.stet, swaps.stet and vetoes.stet hold the rules of play, and villagers.
 cooks. game.stet turns each line into a reply, and only main.stet reads or prints. secrecy.stet
 proves that the replies hide the other pantries, numbering.stet that late suppers are told as early
 ones are, bargaining.stet that only agreed cards are swapped, vetoing.stet that there's one veto a
-supper, for one round, and honesty.stet that Otto keeps his word.
+supper, for one round, warning.stet that its reply comes true, and honesty.stet that Otto keeps his
+word.
 
 `stet prove --list-claims` says that no trial run met most of the lemmas in pot.stet. That's only
 because a trial is cut short before it has worked out one share. Each lemma there that has a

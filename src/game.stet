@@ -1,5 +1,6 @@
 // A whole game. It takes the player's lines and returns what to print, and uses no ports.
 part bargaining, honesty, numbering, secrecy, vetoing, warning
+part proofs/warning
 
 import random
 import ./commands
@@ -11,7 +12,9 @@ import ./promises { Offer, Promise }
 import ./recipes { Ingredient }
 import ./serving { Scores }
 import ./shapley { Seat }
-import ./supper { Supper, Table, View, everyone_gets_three_turns, is_exchanged, is_swapped }
+import ./supper {
+  Supper, Table, View, everyone_gets_three_turns, is_exchanged, is_swapped, turns_taken,
+}
 import ./swaps { Bargain, Swap }
 import ./turn_screen
 import ./vetoes
@@ -334,6 +337,7 @@ fn play_villagers(edit supper: Supper) {
   claim is_start_of((old supper).table.pot, supper.table.pot)
   claim supper.bargain == :unasked or supper == old supper
   claim if (old supper).table.pot.is_empty() { supper.table.next_cook() == player }
+  claim is_heeded_since((old supper).table, supper.table)
 
   // A villager always has a move, and the rules always allow it.
   claim never panics
@@ -344,7 +348,11 @@ fn play_villagers(edit supper: Supper) {
       supper.table.pot.size <= (5 - supper.table.first_cook) % 5
     }
 
+    invariant is_heeded_since((old supper).table, supper.table)
+
+    spec before = supper
     play_villager(edit supper, cook)
+    proof playing_heeds_veto((old supper).table, before, supper, cook)
   }
 }
 

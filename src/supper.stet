@@ -89,7 +89,7 @@ pub proof fn everyone_gets_three_turns(supper: Supper) {
   }
 }
 
-proof fn turns_taken(pot: [Gift], first_cook: Seat, cook: Seat) {
+pub proof fn turns_taken(pot: [Gift], first_cook: Seat, cook: Seat) {
   require every turn, gift in pot { gift.cook == (first_cook + turn) % 5 }
   claim pot.count(gift => gift.cook == cook) == (pot.size + 4 - (cook + 5 - first_cook) % 5) / 5
 
