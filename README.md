@@ -62,7 +62,8 @@ For every line that's typed in a game:
   in the other pantries. They make the promise that they chose, and always have a legal move.
 - No reply depends on the other pantries, except through what those cooks have added and promised,
   and which of them would swap the card that you've asked for. Two games that look alike to you
-  before and after a line give the same reply.
+  before and after a line give the same reply. A veto's reply depends only on what you could see
+  before it.
 - You can ask for a card just when it's your turn, you haven't asked on it yet and the villagers
   believe you. Asking moves no card, and changes no promise or score.
 - A villager is willing just when they can spare that card and would take one of yours for it, by

@@ -50,7 +50,26 @@ pub fn replies_hide_other_pantries(edit a: Game, edit b: Game, line: Str) -> Pro
     prove if command is some(:look) { holds }
     prove if command is some(:ask_for(_)) { holds }
     prove if command is some(:swap(_)) { holds }
+    prove if command is some(:veto(_)) { holds }
   }
 
   proof_only(holds)
+}
+
+// A veto's reply depends only on what the player could already see. This too is only here to be
+// proved.
+pub fn vetoes_hide_other_pantries(edit a: Game, edit b: Game, line: Str) -> ProofOnly<Bool> {
+  require not a.is_over, not b.is_over
+  claim result
+
+  proof {
+    unfold Game.respond
+    unfold Game.veto
+  }
+
+  :veto(_) | :unclear_veto = commands.parse(line) else return proof_only(true)
+  spec were_alike = look_alike(a, b)
+  reply_a = a.respond(line)
+  reply_b = b.respond(line)
+  proof_only(not were_alike or reply_a == reply_b)
 }
