@@ -403,6 +403,21 @@ test "help and the cookbook are shown, and change nothing" {
   expect game.respond("look") == before
 }
 
+test "help warns that a bluff costs the player their swaps, even at the last supper" {
+  var game = Game.new(3, 1)
+  expect game.respond("help").contains("""
+
+    offer basil for tomato
+               promise to add basil on your next turn if anyone adds tomato.
+               You may bluff, but if you break a promise, nobody believes you or
+               swaps with you for the rest of that supper, or at the next
+    swap for basil
+
+    """)
+  expect game.type_lines(["offer basil for tomato", "celery", "potato", "swap for fish"])
+    == disbelieved
+}
+
 test "help shows both ways to use swap" {
   examples = commands.help.lines().filter_map(line => commands.parse(line))
   expect examples.any(command => command is :ask_for(_))
