@@ -1,4 +1,4 @@
-import ./reading { cook_names, in_120ths, is_change, rows_below }
+import ./reading { cook_names, in_120ths, is_change, rows_below, unwrapped }
 import ./swap_model
 
 fn Game.finish_supper(edit self, line: Str) {
@@ -416,6 +416,41 @@ test "help warns that a bluff costs the player their swaps, even at the last sup
     """)
   expect game.type_lines(["offer basil for tomato", "celery", "potato", "swap for fish"])
     == disbelieved
+}
+
+// Whether help says that a bluff has this cost, this many suppers after the promise is broken.
+fn help_warns(cost: Str, suppers_later: Int) -> Bool {
+  (_, some(rest)) = commands.help.cut_text("You may bluff") else panic("help has no bluff")
+  price = unwrapped(rest.cut_text("swap for basil").0)
+  price.contains(cost) and match suppers_later {
+    0 => price.contains("the rest of that supper")
+    1 => price.contains("at the next")
+    else => false
+  }
+}
+
+test "on every later turn, a broken promise costs just what help says" (seed: Int, leader: Seat) {
+  start = led_by(leader, seed)
+  for wants in start.supper.view(player).choices() {
+    for gives in real_cards {
+      var game = copy start
+      if not game.respond("offer {gives.name} for {wants.name}").starts_with("You promise") {
+        continue
+      }
+
+      expect game.type_lines([wants.name, "pass"]).contains("and not the promised {gives.name}")
+
+      while not game.is_over {
+        later = game.supper_number - start.supper_number
+        is_doubted = not promises.is_believed(game.supper.table, player)
+        is_shunned = game.type_lines(["swap for fish"]) == disbelieved
+        expect is_doubted == help_warns("nobody believes you", later)
+        expect is_shunned == help_warns("swaps with you", later)
+        _ = game.respond("pass")
+        if game.is_served() { _ = game.respond("") }
+      }
+    }
+  }
 }
 
 test "help shows both ways to use swap" {
