@@ -124,6 +124,7 @@ The proofs rule out a crash in a computer cook's move, but not in the rest of a 
   by an empty line, `quit` or ending the input. Ctrl-C prints none.
 - That the screens of a long game have all their parts and no others, with scores of any size.
 - Which promises are allowed, and that the villagers disbelieve those who are listed as liars.
+- That a broken promise costs you belief and swaps for just as long as `help` says.
 - Which card and promise a computer cook prefers. Real games check that Otto and Fenna hint, that
   Fenna sometimes breaks her word, and that Magda copies.
 - That no line crashes the game. Some indexes and sums, such as the scores, are checked at run time.

@@ -28,7 +28,8 @@ pub const help: Text = """
   look       see the pot and your pantry again
   offer basil for tomato
              promise to add basil on your next turn if anyone adds tomato.
-             You may bluff, but then nobody believes you at the next supper
+             You may bluff, but if you break a promise, nobody believes you or
+             swaps with you for the rest of that supper, or at the next
   swap for basil
              ask who would swap basil for a card of yours, once a turn
   swap beans with otto
