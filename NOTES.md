@@ -1,10 +1,7 @@
 # Notes
 
 ## Open questions about the spec
-- Should a veto stop Otto from keeping a promise? The veto's ticket says that the villagers don't add
-  a vetoed card, but rule 13 says that Otto never breaks a promise. They clash when his promise is
-  due on his turn and its card is vetoed. The ticket doesn't name rule 13, so the rule wins, and he
-  adds the card. To have the veto win, either he'd break his word or a veto would excuse a promise.
+None.
 
 ## Rules that must always hold
 1. My share is my average contribution over all 120 orders in which the five of us might have joined.
@@ -84,7 +81,8 @@
 - A veto lasts until the player's next turn begins or the soup is served. It can't be taken back, or
   saved for another supper.
 - While a veto lasts, each villager chooses as usual from their other cards and water, and keeps the
-  vetoed one. The player may still add it. So does Otto, just when he's promised it and that's due.
+  vetoed one. The player may still add it. Otto's word outranks a veto, so he adds the card just
+  when his promise of it is due.
 - A veto excuses no promise: if it keeps Fenna from one that's due, she has broken it. A villager may
   still promise the vetoed card, and still counts on another cook's promise of it.
 - A veto makes no difference to who would swap what. `look` and the telling of turns don't mention
