@@ -1,39 +1,43 @@
 # Notes
 
-## Open questions about the spec
-None.
-
 ## Rules that must always hold
 1. My share is my average contribution over all 120 orders in which the five of us might have joined.
 2. The exact shares add up to the soup's full value.
 3. Cooks who put in the same things get the same share.
 4. A cook whose ingredients never change any combination's value gets nothing.
 5. The order in which things went into the pot never alters the division.
-6. Nobody sees my pantry, I see nobody else's, and nobody adds a card that they don't hold. When I
-   ask for a card, the answer tells me nothing of another pantry but who would swap that card.
-   Whether a villager would swap one card for another depends on no pantry but their own.
-7. The explanation at supper adds up to the shares that were really served.
-8. Every line that doesn't end the game is answered with a prompt at the end, and a refused line
-   changes nothing.
-9. If I've played every supper, I see the final tally exactly once, however I leave. If I haven't, I
-   see none. Ctrl-C doesn't count as leaving, and prints no tally.
-10. A change to my share is shown as zero only when it's exactly zero.
+6. Nobody sees my pantry, and I see nobody else's. When I ask for a card, I learn only who would swap
+   it, and a veto's reply tells me nothing of another pantry that I couldn't already see. Whether a
+   villager would swap one card for another depends on no pantry but their own.
+7. Nobody adds a card that they don't hold, and no card is made or lost. A swap moves just the two
+   cards agreed and a veto moves none, and neither changes the pot, the promises or the scores.
+8. The explanation at supper adds up to the shares that were really served.
+9. A change to my share is shown as zero only when it's exactly zero.
+10. Every line that doesn't end the game is answered with a prompt at the end, and a refused line
+    changes nothing.
 11. Every supper is numbered and told rightly, however long the game is.
-12. A swap moves just the two cards agreed. No card is made or lost, and the pot, the promises and
-    the scores stay as they were.
+12. If I've played every supper, I see the final tally exactly once, however I leave. If I haven't, I
+    see none. Ctrl-C doesn't count as leaving, and prints no tally.
 13. Otto never breaks a promise, even if I veto its card.
-14. I get just one veto a supper, and it never outlasts its round.
-15. Vetoing moves no card, and changes no share or score by itself.
-16. A villager adds a card that I've vetoed, within its round, just when the veto's reply said that
+14. I get just one veto a supper, which can't be taken back or saved for another. It lasts for one
+    round, which ends when my next turn begins or the soup is served.
+15. A villager adds a card that I've vetoed, within its round, just when the veto's reply said that
     he would.
-17. A veto's reply tells me nothing of a hidden pantry that I couldn't already see.
 
 ## Other rules
-- A share may be negative, and comes off that cook's score.
-- The stone is worth nothing.
+
+### Suppers and scores
 - Each supper is a fresh deal from the whole deck. The player gets six cards and each villager five,
   since only the player's gifts are envied.
 - The player goes first at the first supper, and the first turn then moves one seat each supper.
+- The stone is worth nothing.
+- A share may be negative, and comes off that cook's score.
+- Cooks whose exact totals are equal share a place, and may share the win.
+- Only Magda sets out to copy, and only the player's best gift, which is the card that adds most to
+  their share, counting all their helpings of it. She copies it if she holds it, hasn't added it yet
+  and wouldn't lose by it. If it's vetoed, she doesn't set out to copy the next best.
+
+### What's shown
 - Each supper's shares and the final tally are shown as exact fractions. Previews and running scores
   are rounded to a tenth for show, and the rounding never affects a score.
 - A change to the player's share that isn't zero, but would round to 0.0, is shown as an exact
@@ -41,19 +45,19 @@ None.
   to `swap for`.
 - For each of the player's cards that others added too, supper says what that cost or gained the
   player: the change in their whole share, had the others left that card out.
-- Cooks whose exact totals are equal share a place, and may share the win.
-- Only Magda sets out to copy, and only the player's single best gift.
-- The player's best gift is the card that adds most to their share, counting all their helpings of
-  it. Magda copies it if she holds it, hasn't added it yet and wouldn't lose by it.
-  If it's vetoed, she doesn't set out to copy the next best.
-- A promise is made before adding a card, and doesn't use up the turn. Its two cards must be in one
-  combination, and the one it asks for can't be in the pot yet. A cook has one open promise at a
-  time, and can't make one on their last turn.
+
+### Promises
+- A promise's two cards must be in one combination, and the one it asks for can't be in the pot yet.
+  A cook has one open promise at a time, and can't make one on their last turn.
 - A promise is kept by adding its card at any later point, and broken by adding something else once
   the card that it asked for is in. If its cook has no turn left by then, it lapses without blame.
-- The villagers ignore the promises of a cook who broke one at this supper or the one before.
-- The player may ask for one card a turn, whatever the answer, and even after a swap can't ask again.
-  It may be a card that they hold. Asking changes nothing else in the game.
+- Neither a swap nor a veto excuses a promise. It stands if its card is swapped away, and if a veto
+  keeps Fenna from one that's due, she has broken it.
+- The villagers ignore the promises of any cook who broke one at this supper or the one before.
+
+### Swaps
+- Asking for a card counts whatever the answer, and even after a swap the player can't ask again on
+  that turn. It may be a card that they hold.
 - A villager would swap their card for one of the player's just when all of these hold:
   - They hold it, and have a turn left at this supper.
   - Their exact share would be higher if they added the player's card to the present pot than if
@@ -63,37 +67,24 @@ None.
 - The answer gives the card's effect on the player's share. Then each willing villager has a line, in
   the order of their seats, with each kind of card that they'd take, in the pantry's order. If nobody
   would, the answer says only that, whatever the reason.
-- The terms stand, and `look` ends with the answer, until the player swaps or adds a card, even
-  water. Making an offer or a veto doesn't end them.
-- A promise stands even if its card is swapped away. A card's credit goes to whoever adds it.
-- A line whose first word is `swap` is refused for the first of these that applies, and a refusal
-  doesn't count as asking:
-  1. The soup has been served.
-  2. It isn't `swap for CARD` or `swap CARD with VILLAGER`. Water isn't a card here.
-  3. It asks while the villagers disbelieve the player's promises.
-  4. It asks again on the same turn.
-  5. It agrees to anything but the standing terms.
-- On their turn, the player may veto any card but water, whoever holds it and whether or not it's in
-  the pot. That doesn't use up the turn, and the reply is the same whoever holds the card.
-- If a veto goes through while Otto has an open promise to add that card, the reply's second line
-  says that he will still add it. Unless the promise is due, it names the card that has to go in
-  before his turn. No other promise gets a warning, and nor does a refused veto.
-- A veto lasts until the player's next turn begins or the soup is served. It can't be taken back, or
-  saved for another supper.
-- While a veto lasts, each villager chooses as usual from their other cards and water, and keeps the
-  vetoed one. The player may still add it. Otto's word outranks a veto, so he adds the card just
-  when his promise of it is due.
-- A veto excuses no promise: if it keeps Fenna from one that's due, she has broken it. A villager may
-  still promise the vetoed card, and still counts on another cook's promise of it.
-- A veto makes no difference to who would swap what. `look` and the telling of turns don't mention
-  it.
-- A line whose first word is `veto` is refused for the first of these that applies, and a refusal
-  doesn't spend the veto:
-  1. The soup has been served.
-  2. It isn't `veto CARD`. Water isn't a card here.
-  3. The player has already vetoed at this supper.
+- `look` ends with the answer for as long as its terms stand. Adding water ends them as a card does.
+
+### Vetoes
+- The player may veto a card whoever holds it, and whether or not it's in the pot.
+- If Otto has an open promise to add that card, the reply's second line says that he will still add
+  it. Unless the promise is due, it names the card that has to go in before his turn. No other
+  promise gets a warning, and nor does a refused veto.
+- A villager may promise the vetoed card, and counts on another cook's promise of it.
+
+### Reading lines
 - A line may be of any length.
-- A line whose first word is `offer`, and that isn't `offer CARD for CARD`, is shown an example. Once
-  the soup is served, it's told so instead. Water counts as a card here, and combines with nothing.
+- A line whose first word is `offer`, `swap` or `veto` is refused for the first of these that
+  applies. A refusal doesn't count as asking for a card, and doesn't spend the veto.
+  1. The soup has been served.
+  2. It isn't `offer CARD for CARD`, `swap for CARD`, `swap CARD with VILLAGER` or `veto CARD`. Then
+     the reply shows an example. Water is a card only in an offer, where it combines with nothing.
+  3. It asks for a card while the villagers disbelieve the player's promises.
+  4. It breaks another rule of that move, such as by asking twice on a turn, agreeing to anything but
+     the standing terms or making a second veto.
 - Once the last supper is served, `quit`, `q` and the end of the input print just what an empty line
   does. Any earlier, `quit` says goodbye and the end of the input doesn't. The exit code is 0.
