@@ -1,6 +1,11 @@
 // A whole game. It takes the player's lines and returns what to print, and uses no ports.
-part bargaining, honesty, numbering, secrecy, vetoing, warning
-part proofs/warning
+part proofs/one_veto_a_supper
+part proofs/only_agreed_swaps
+part proofs/otto_keeps_his_word
+part proofs/pantries_stay_hidden
+part proofs/suppers_read_alike
+part proofs/veto_reply_comes_true
+part proofs/veto_reply_lemmas
 
 import random
 import ./commands

@@ -371,7 +371,7 @@ test "Otto keeps his word to a player who takes him up on it" {
 }
 
 // Besides catching a leak by example, this shows that real games meet the condition of the proof
-// in secrecy.stet.
+// in proofs/pantries_stay_hidden.stet.
 test "two deals with the same pantry for the player read the same, until a card is added" {
   var lines: List<Text> = ["", "look", "help", "cookbook", "0", "turnip", "offer leek for potato"]
   lines += cook_names.map(name => "why {name}") + ["look", "quit"]

@@ -1,5 +1,5 @@
 // Divides a pot among its cooks. A pot is the list of gifts that have gone into it.
-part proofs/pot
+part proofs/pot_lemmas
 
 import ./recipes { Flavor, Helpings, Ingredient, flavors }
 import ./shapley { Group, Seat, Worths, everybody, has, joined, nobody, order_count }

@@ -1,6 +1,6 @@
 // Shapley values for five cooks. This knows nothing of soup: only what each group of cooks is
 // worth.
-part proofs/shapley
+part proofs/shapley_lemmas
 
 pub type Seat = Int where 0 <= it < 5
 

@@ -1,3 +1,4 @@
+// The lemmas behind the claims in pot.stet.
 part of pot
 
 proof fn joining_adds_gifts(pot: [Gift], group: Group, cook: Seat, kind: Int) {

@@ -1,5 +1,5 @@
-// The lemmas for warning.stet. They follow a veto's round to find who adds the card, and then read
-// the reply to find who it says will. Both come to `is_foretold`.
+// The lemmas for veto_reply_comes_true.stet. They follow a veto's round to find who adds the card,
+// and then read the reply to find who it says will. Both come to `is_foretold`.
 part of game
 
 spec fn ottos_promises(table: Table) -> [Promise] {

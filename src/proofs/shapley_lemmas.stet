@@ -1,3 +1,4 @@
+// The lemmas behind the claims in shapley.stet.
 part of shapley
 
 // What `share` has added up after the groups below `end`.
