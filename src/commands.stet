@@ -1,9 +1,9 @@
 // Reads the lines that the player types.
+import ./cooks { player, seat_named }
 import ./promises { Offer }
 import ./recipes { Ingredient }
 import ./shapley { Seat }
 import ./swaps { Swap }
-import ./villagers { player, seat_named }
 
 pub type Command =
   | go_on

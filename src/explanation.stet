@@ -1,9 +1,9 @@
 // Explains how a soup was divided.
 import unicode
+import ./cooks { name, object_name, player }
 import ./pot { Gift }
 import ./recipes { Ingredient, flavors }
 import ./shapley { Group, Seat, everybody, has, joined, nobody }
-import ./villagers { name, player }
 import ./words { exact, indented, listed, paragraph, signed }
 
 pub fn page(gifts: [Gift]) -> Text {
@@ -125,7 +125,7 @@ fn best_and_worst(gifts: [Gift], cook: Seat) -> Text {
 
 fn company(group: Group) -> Text {
   if group == nobody { return "alone with the stone" }
-  "after {listed(cooks_where(cook => has(group, cook)).map(cook => villagers.object_name(cook)))}"
+  "after {listed(cooks_where(cook => has(group, cook)).map(cook => object_name(cook)))}"
 }
 
 fn cooks_where(test: fn(Seat) -> Bool) -> List<Seat> {

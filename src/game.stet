@@ -10,6 +10,7 @@ part proofs/veto_reply_lemmas
 import random
 import ./commands
 import ./cookbook
+import ./cooks { player }
 import ./explanation
 import ./narration
 import ./pot { Gift }
@@ -23,7 +24,7 @@ import ./supper {
 import ./swaps { Bargain, Swap }
 import ./turn_screen
 import ./vetoes
-import ./villagers { player }
+import ./villagers
 
 pub type SupperCount = Int where it >= 1, "has to be at least 1"
 
@@ -301,7 +302,7 @@ fn Game.swap(edit self, swap: Swap) -> Text {
   if @is_served() { return already_served }
   gained = @supper.swap(swap) catch reason { return "{reason.message}\n" }
   proof swapping_stays_honest(old @supper, @supper, swap, gained)
-  partner = villagers.name(swap.partner)
+  partner = cooks.name(swap.partner)
   "You give {partner} {swap.gives.name}, and take {gained.name}.\n\n{@turn_page()}"
 }
 

@@ -144,7 +144,7 @@ type Line =
   | card(Ingredient)
   | offer(Ingredient, Ingredient)
   | ask_for(Ingredient)
-  | swap(Ingredient, villagers.Villager)
+  | swap(Ingredient, cooks.Villager)
   | veto(Ingredient)
   | enter
   | why

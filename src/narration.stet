@@ -1,10 +1,10 @@
 // Tells what happened on a turn, from what everyone at the table can see.
+import ./cooks { Villager, name, player, villager_at }
 import ./pot { Gift }
 import ./promises { Promise }
 import ./recipes { Blend }
 import ./shapley { everybody }
 import ./supper { Table }
-import ./villagers { Villager, name, player, villager_at }
 import ./words { listed, paragraph, signed, signed_change }
 
 // Tells of each gift in the pot, from the one at `first` on.

@@ -1,8 +1,8 @@
 // What the player sees when a soup is served, and when the game ends.
 import unicode
+import ./cooks { name, player }
 import ./pot { Gift }
 import ./shapley { order_count }
-import ./villagers { name, player }
 import ./words { exact, indented, listed, rounded }
 
 // Each cook's shares so far, added up, in 120ths.

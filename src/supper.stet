@@ -1,12 +1,13 @@
 // One supper: the deal, the hidden pantries, and whose turn it is.
 import random
+import ./cooks { player }
 import ./pot { Gift }
 import ./promises { Offer, Promise }
 import ./recipes { Ingredient }
 import ./shapley { Seat }
 import ./swaps { Answer, Bargain, Swap }
 import ./vetoes { Veto }
-import ./villagers { player }
+import ./villagers
 
 pub const turns_each = 3
 const turns_in_all = 5 * turns_each

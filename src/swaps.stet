@@ -1,10 +1,11 @@
 // Swapping a card with a villager. The player asks the table for one, and may then take a term.
+import ./cooks { player }
 import ./promises
 import ./recipes { Ingredient }
 import ./shapley { Seat }
 import ./supper { Table, View }
 import ./vetoes { Veto }
-import ./villagers { player }
+import ./villagers
 
 // All that the player learns of the other pantries by asking: which seats would swap the card.
 pub data Answer { wanted: Ingredient, is_willing: [Bool; 5] }

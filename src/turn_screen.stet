@@ -1,12 +1,12 @@
 // What the player sees on their turn: the pot so far, and what each of their cards would do to it.
 import unicode
+import ./cooks { name, player, villager_at }
 import ./pot { Gift }
 import ./promises
 import ./recipes { Blend, Ingredient }
 import ./shapley { Seat, everybody }
 import ./supper { Table, View, turns_each }
 import ./swaps { Answer }
-import ./villagers { name, player, villager_at }
 import ./words { indented, listed, rounded, signed, signed_change }
 
 pub fn page(view: View) -> Text {

@@ -1,3 +1,4 @@
+import ./cooks { Villager }
 import ./promises { Promise }
 import ./supper { Table }
 import ./vetoes { Veto }

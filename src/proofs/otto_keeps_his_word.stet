@@ -4,7 +4,7 @@ part of game
 const otto: Seat = 2
 
 pub proof fn otto_never_lies(game: Game) {
-  claim villagers.name(otto) == "Otto" and not promises.liars(game.supper.table).has(otto)
+  claim cooks.name(otto) == "Otto" and not promises.liars(game.supper.table).has(otto)
 }
 
 spec fn otto_is_honest(supper: Supper) -> Bool {

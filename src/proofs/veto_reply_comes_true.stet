@@ -50,7 +50,7 @@ spec fn says_will_add(
   opaque
 
   start = "You veto {card.name} for this round.\n"
-    + "{villagers.name(cook)} will still add {card.name}, as he promised"
+    + "{cooks.name(cook)} will still add {card.name}, as he promised"
   reply == "{start}.\n{prompt}" or any gift in earlier {
     reply == "{start}, if {gift.ingredient.name} goes in before his turn.\n{prompt}"
   }
