@@ -1,5 +1,9 @@
 // How the computer cooks choose. Each decides from its own View of the supper, and by its character
 // in cooks.stet.
+//
+// The code asks for a trait, such as `talk == :honest`. A claim about a rule that names Otto or
+// Bram asks for his name instead, on purpose. If a slip in the table of characters gave his trait
+// to someone else, a claim that read the same table would go along with it.
 import ./cooks { name, player, villager_at }
 import ./pot { Gift }
 import ./promises { Offer }
@@ -8,22 +12,7 @@ import ./shapley { Seat }
 import ./supper { Table, View }
 import ./vetoes
 
-// The card that the player would miss most, or none if no card of theirs is earning anything. Their
-// helpings of a card are weighed together, since each makes the others less essential.
-pub fn best_gift(gifts: [Gift]) -> Ingredient? {
-  share = pot.share(gifts, player)
-  var best: Ingredient? = none, highest_loss = 0
-  for gift in gifts {
-    if gift.cook != player { continue }
-    loss = share - pot.share(gifts.filter(other => other != gift), player)
-    if loss > highest_loss {
-      best = gift.ingredient
-      highest_loss = loss
-    }
-  }
-
-  best
-}
+// ---- Choosing a card ----
 
 pub fn choose_card(view: View) -> Ingredient {
   require view.cook != player
@@ -63,6 +52,23 @@ fn card_to_copy(view: View) -> Ingredient? {
   if view.pantry.has(card) and is_new and is_free { card } else { none }
 }
 
+// The card that the player would miss most, or none if no card of theirs is earning anything. Their
+// helpings of a card are weighed together, since each makes the others less essential.
+pub fn best_gift(gifts: [Gift]) -> Ingredient? {
+  share = pot.share(gifts, player)
+  var best: Ingredient? = none, highest_loss = 0
+  for gift in gifts {
+    if gift.cook != player { continue }
+    loss = share - pot.share(gifts.filter(other => other != gift), player)
+    if loss > highest_loss {
+      best = gift.ingredient
+      highest_loss = loss
+    }
+  }
+
+  best
+}
+
 fn appeal(view: View, card: Ingredient) -> Int {
   require view.cook != player
 
@@ -90,6 +96,8 @@ fn card_owed(view: View) -> Ingredient? {
 
   if view.pantry.has(promise.offer.gives) { promise.offer.gives } else { none }
 }
+
+// ---- Hinting at a partnership ----
 
 // The partnership that a villager hints at, if any, on the turn when they add `card`.
 pub fn choose_offer(view: View, card: Ingredient) -> Offer? {
@@ -147,6 +155,8 @@ fn best_offer(cook: Seat, gifts: [Gift], offers: [Offer], is_kept: Bool) -> Offe
 
   best
 }
+
+// ---- Judging a swap ----
 
 // Whether a villager could part with a card. This is all that their pantry has to do with a swap.
 pub fn can_spare(view: View, card: Ingredient) -> Bool {

@@ -11,6 +11,16 @@ fn view_for(villager: Villager, pantry: [Ingredient], pairs: [(Seat, Ingredient)
   View { cook: Int(villager) + 1, pantry, table: Table { first_cook: 0, pot: gifts_of(pairs) } }
 }
 
+const basil_for_tomato = Offer { gives: :basil, wants: :tomato }
+
+// The view of a villager after this speaker has promised basil for tomato.
+fn after_promise(take view: View, speaker: Seat) -> View {
+  view.table.promises.push(Promise { cook: speaker, offer: basil_for_tomato, made_at: 0 })
+  view
+}
+
+// ---- Choosing a card ----
+
 test "the best gift is the one that earns most, and not the one that's worth most alone" {
   expect best_gift(gifts_of([(0, :bacon), (0, :leek)])) == :bacon
   expect best_gift(gifts_of([(0, :onion), (0, :tomato), (2, :basil)])) == :tomato
@@ -77,20 +87,6 @@ test "a villager with only harmful cards adds water" {
   expect choose_card(view_for(:otto, [:lemon], [(0, :cream)])) == :water
 }
 
-const basil_for_tomato = Offer { gives: :basil, wants: :tomato }
-
-test "Otto hints at a partnership that he can complete, and Bram says nothing" {
-  expect choose_offer(view_for(:otto, [:onion, :basil], []), :onion) == basil_for_tomato
-  expect choose_offer(view_for(:otto, [:onion, :basil, :tomato], []), :onion) is none
-  expect choose_offer(view_for(:bram, [:onion, :basil], []), :onion) is none
-}
-
-test "Fenna promises bacon that she doesn't have, to lure beans to her chili" {
-  expect choose_offer(view_for(:fenna, [:chili], []), :chili)
-    == Offer { gives: :bacon, wants: :beans }
-  expect choose_offer(view_for(:otto, [:chili], []), :chili) is none
-}
-
 test "Otto keeps his word when another card would pay better, and Fenna doesn't" {
   (villager, expected) = each((Villager.otto, Ingredient.basil), (Villager.fenna, Ingredient.fish))
   var view = view_for(villager, [:basil, :fish], [(4, :tomato)])
@@ -113,54 +109,6 @@ test "a villager counts on a promise that's due, if it's someone else's" {
   var view = view_for(:fenna, [:celery, :chili], [(1, :tomato)])
   view.table.promises.push(Promise { cook: speaker, offer: basil_for_tomato, made_at: 0 })
   expect choose_card(view) == expected
-}
-
-test "a villager can spare a card that they hold, while they have a turn left" {
-  villager = each(Villager.all)
-  for turns_taken in 0..=3 {
-    pairs: List<(Seat, Ingredient)> = List.filled(turns_taken, (Int(villager) + 1, :water))
-    view = view_for(villager, [:basil], pairs)
-    expect can_spare(view, :basil) == (turns_taken < 3)
-    expect not can_spare(view, :leek)
-  }
-}
-
-// The view of a villager after this speaker has promised basil for tomato.
-fn after_promise(take view: View, speaker: Seat) -> View {
-  view.table.promises.push(Promise { cook: speaker, offer: basil_for_tomato, made_at: 0 })
-  view
-}
-
-test "Otto keeps back one copy of a card that he's promised, and Fenna doesn't" {
-  pairs: List<(Seat, Ingredient)> = [(4, each(Ingredient.onion, Ingredient.tomato))]
-  otto = after_promise(view_for(:otto, [:basil, :fish], pairs), 2)
-  expect not can_spare(otto, :basil) and can_spare(otto, :fish)
-  expect can_spare(after_promise(view_for(:otto, [:basil, :basil], pairs), 2), :basil)
-  expect can_spare(after_promise(view_for(:fenna, [:basil], pairs), 3), :basil)
-}
-
-test "Otto keeps nothing back for a promise that he's kept, or for someone else's" {
-  expect can_spare(after_promise(view_for(:otto, [:basil], [(2, :basil)]), 2), :basil)
-  expect can_spare(after_promise(view_for(:otto, [:basil], []), each(0, 3)), :basil)
-}
-
-test "a villager takes a card that would earn them more in this pot, and not one that ties" {
-  cook = each(1..4)
-  expect would_take([], cook, offered: :bacon, own: :basil)
-  expect not would_take([], cook, offered: :basil, own: :bacon)
-  expect not would_take([], cook, offered: each(Ingredient.fish, Ingredient.bacon), own: :bacon)
-
-  // With half of the summer broth, basil earns 6.
-  expect would_take(gifts_of([(0, :tomato)]), cook, offered: :basil, own: :carrot)
-}
-
-test "only Bram refuses a swap because it would help the player" {
-  // The tomato is the player's, so basil would earn them all 10. Bacon would earn anyone 7.
-  cook = each(1..5)
-  expect would_take(gifts_of([(0, :tomato)]), cook, offered: :bacon, own: :basil) == (cook != 4)
-
-  // Chili or a second potato would each earn the player 3, but a second potato earns its cook 2.
-  expect would_take(gifts_of([(cook, :potato)]), cook, offered: :chili, own: :potato)
 }
 
 // The view of a villager in the round that began with the player's veto of this card.
@@ -198,10 +146,68 @@ test "Otto heeds the veto if the promise isn't due, or isn't his" {
   expect choose_card(after_veto(view, :basil)) == :water
 }
 
+// ---- Hinting at a partnership ----
+
+test "Otto hints at a partnership that he can complete, and Bram says nothing" {
+  expect choose_offer(view_for(:otto, [:onion, :basil], []), :onion) == basil_for_tomato
+  expect choose_offer(view_for(:otto, [:onion, :basil, :tomato], []), :onion) is none
+  expect choose_offer(view_for(:bram, [:onion, :basil], []), :onion) is none
+}
+
+test "Fenna promises bacon that she doesn't have, to lure beans to her chili" {
+  expect choose_offer(view_for(:fenna, [:chili], []), :chili)
+    == Offer { gives: :bacon, wants: :beans }
+  expect choose_offer(view_for(:otto, [:chili], []), :chili) is none
+}
+
 test "a villager may promise a vetoed card, and counts on another's promise of it" {
   expect choose_offer(after_veto(view_for(:otto, [:onion, :basil], []), :basil), :onion)
     == basil_for_tomato
 
   view = after_promise(view_for(:otto, [:tomato, :onion], [(0, :water)]), 0)
   expect choose_card(after_veto(view, :basil)) == :tomato
+}
+
+// ---- Judging a swap ----
+
+test "a villager can spare a card that they hold, while they have a turn left" {
+  villager = each(Villager.all)
+  for turns_taken in 0..=3 {
+    pairs: List<(Seat, Ingredient)> = List.filled(turns_taken, (Int(villager) + 1, :water))
+    view = view_for(villager, [:basil], pairs)
+    expect can_spare(view, :basil) == (turns_taken < 3)
+    expect not can_spare(view, :leek)
+  }
+}
+
+test "Otto keeps back one copy of a card that he's promised, and Fenna doesn't" {
+  pairs: List<(Seat, Ingredient)> = [(4, each(Ingredient.onion, Ingredient.tomato))]
+  otto = after_promise(view_for(:otto, [:basil, :fish], pairs), 2)
+  expect not can_spare(otto, :basil) and can_spare(otto, :fish)
+  expect can_spare(after_promise(view_for(:otto, [:basil, :basil], pairs), 2), :basil)
+  expect can_spare(after_promise(view_for(:fenna, [:basil], pairs), 3), :basil)
+}
+
+test "Otto keeps nothing back for a promise that he's kept, or for someone else's" {
+  expect can_spare(after_promise(view_for(:otto, [:basil], [(2, :basil)]), 2), :basil)
+  expect can_spare(after_promise(view_for(:otto, [:basil], []), each(0, 3)), :basil)
+}
+
+test "a villager takes a card that would earn them more in this pot, and not one that ties" {
+  cook = each(1..4)
+  expect would_take([], cook, offered: :bacon, own: :basil)
+  expect not would_take([], cook, offered: :basil, own: :bacon)
+  expect not would_take([], cook, offered: each(Ingredient.fish, Ingredient.bacon), own: :bacon)
+
+  // With half of the summer broth, basil earns 6.
+  expect would_take(gifts_of([(0, :tomato)]), cook, offered: :basil, own: :carrot)
+}
+
+test "only Bram refuses a swap because it would help the player" {
+  // The tomato is the player's, so basil would earn them all 10. Bacon would earn anyone 7.
+  cook = each(1..5)
+  expect would_take(gifts_of([(0, :tomato)]), cook, offered: :bacon, own: :basil) == (cook != 4)
+
+  // Chili or a second potato would each earn the player 3, but a second potato earns its cook 2.
+  expect would_take(gifts_of([(cook, :potato)]), cook, offered: :chili, own: :potato)
 }
