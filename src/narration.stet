@@ -10,12 +10,12 @@ import ./words { listed, paragraph, signed, signed_change }
 // Tells of each gift in the pot, from the one at `first` on.
 pub fn turns_since(table: Table, first: Size) -> Text {
   var story = ""
-  for turn in first..table.pot.size { story.add(last_turn(table_after(table, turn))) }
+  for turn in first..table.pot.size { story.add(last_turn(table_as_of(table, turn))) }
   story
 }
 
 // The table as it was just after this turn.
-fn table_after(table: Table, turn: Size) -> Table {
+fn table_as_of(table: Table, turn: Size) -> Table {
   made = table.promises.filter(promise => promise.made_at <= turn)
   Table { ..table, pot: table.pot[..=turn], promises: made }
 }

@@ -2,12 +2,12 @@ const basil_for_tomato = Offer { gives: :basil, wants: :tomato }
 const promise = Promise { cook: 0, offer: basil_for_tomato, made_at: 0 }
 
 // Seat 0 makes the promise, and then these go in, one for each turn.
-fn table_after(turns: [Ingredient]) -> Table {
+fn promised_table(turns: [Ingredient]) -> Table {
   gifts = List.filled_by(turns.size, at => Gift { cook: at % 5, ingredient: turns[at] })
   Table { first_cook: 0, pot: gifts, promises: [promise] }
 }
 
-fn standing_after(turns: [Ingredient]) -> Standing { promise.standing(table_after(turns)) }
+fn standing_after(turns: [Ingredient]) -> Standing { promise.standing(promised_table(turns)) }
 
 test "a promise falls due when it's taken up, and is settled on its cook's next turn" {
   expect standing_after([:onion, :leek]) == :waiting
@@ -22,7 +22,7 @@ test "a promise that's taken up too late isn't broken" {
 }
 
 test "a liar isn't believed at this supper or the next" {
-  table = table_after([:onion, :tomato, :water, :water, :water, :leek])
+  table = promised_table([:onion, :tomato, :water, :water, :water, :leek])
   expect not is_believed(table, 0) and is_believed(table, 1)
   next = Table { first_cook: 1, earlier_liars: liars(table) }
   expect not is_believed(next, 0)
@@ -30,13 +30,14 @@ test "a liar isn't believed at this supper or the next" {
 }
 
 test "a promise has to make sense" {
-  expect refusal(table_after([:onion]), 1, basil_for_tomato) is none
-  expect refusal(table_after([:onion]), 0, basil_for_tomato) == :already_promised
-  expect refusal(table_after([:tomato]), 1, basil_for_tomato) == :already_in_pot
-  expect refusal(table_after(List.filled(11, Ingredient.water)), 1, basil_for_tomato) == :last_turn
+  expect refusal(promised_table([:onion]), 1, basil_for_tomato) is none
+  expect refusal(promised_table([:onion]), 0, basil_for_tomato) == :already_promised
+  expect refusal(promised_table([:tomato]), 1, basil_for_tomato) == :already_in_pot
+  expect refusal(promised_table(List.filled(11, Ingredient.water)), 1, basil_for_tomato)
+    == :last_turn
 
   wants = each(Ingredient.cream, Ingredient.lemon, Ingredient.water)
-  expect refusal(table_after([:onion]), 1, Offer { gives: :lemon, wants }) == :not_partners
+  expect refusal(promised_table([:onion]), 1, Offer { gives: :lemon, wants }) == :not_partners
 }
 
 // With only three cards, a promise is often taken up, and often kept or broken.
@@ -45,7 +46,7 @@ type Card = Ingredient where it is :basil | :tomato | :water
 test "a promise stands as the notes say, after every turn" (turns: [Card; 15], made_at: Turn) {
   made = Promise { cook: made_at % 5, offer: basil_for_tomato, made_at }
   for size in made_at..=15 {
-    table = Table { ..table_after(turns[..size]), promises: [made] }
+    table = Table { ..promised_table(turns[..size]), promises: [made] }
     own_turns = List.filled_by(15, at => at).filter(at => at >= made_at and at % 5 == made.cook)
     taken = own_turns.filter(at => at < size)
     deciding = taken.first_where(at => turns[at] == :basil or turns[made_at..at].has(:tomato))
@@ -81,17 +82,17 @@ test "just the cards that share a combination can be offered for each other" {
 
   are_partners = gives != wants
     and combinations.any(cards => cards.contains(gives.name) and cards.contains(wants.name))
-  expect (refusal(table_after([]), 1, Offer { gives, wants }) is none) == are_partners
+  expect (refusal(promised_table([]), 1, Offer { gives, wants }) is none) == are_partners
 }
 
 test "a cook can promise on their second turn, and again once a promise is settled" {
   settled: List<Ingredient> = [:basil, :water, :water, :water, :water]
-  expect refusal(table_after(settled), 0, basil_for_tomato) is none
-  expect refusal(table_after(settled + settled), 0, basil_for_tomato) == :last_turn
+  expect refusal(promised_table(settled), 0, basil_for_tomato) is none
+  expect refusal(promised_table(settled + settled), 0, basil_for_tomato) == :last_turn
 }
 
 test "a promise that's due is still open, and a cook's own card counts as in the pot" {
   leek_for_potato = Offer { gives: :leek, wants: :potato }
-  expect refusal(table_after([:onion, :tomato]), 0, leek_for_potato) == :already_promised
-  expect refusal(table_after([:onion, :potato]), 1, leek_for_potato) == :already_in_pot
+  expect refusal(promised_table([:onion, :tomato]), 0, leek_for_potato) == :already_promised
+  expect refusal(promised_table([:onion, :potato]), 1, leek_for_potato) == :already_in_pot
 }

@@ -10,7 +10,7 @@ import ./swaps { Answer }
 import ./words { indented, listed, rounded, signed, signed_change }
 
 pub fn page(view: View) -> Text {
-  "{pot_so_far(view.table.pot)}{open_promises(view.table)}\n{pantry(view)}"
+  "{pot_so_far(view.table.pot)}{promise_lines(view.table)}\n{pantry(view)}"
 }
 
 // What the villagers say when the player asks for a card.
@@ -44,7 +44,8 @@ fn share_change(view: View, card: Ingredient) -> Int {
   pot.share(view.pot_with(card), view.cook) - pot.share(view.table.pot, view.cook)
 }
 
-fn open_promises(table: Table) -> Text {
+// A line for each open promise.
+fn promise_lines(table: Table) -> Text {
   var lines = ""
   for promise in promises.open_promises(table) {
     gives = promise.offer.gives.name

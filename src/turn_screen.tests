@@ -45,7 +45,7 @@ test "open promises are listed, with a warning about a known liar" {
     earlier_liars: [3],
   }
 
-  expect open_promises(table) == """
+  expect promise_lines(table) == """
 
     Otto has promised basil, now that tomato is in.
     Fenna has promised leek, if anyone adds potato. Nobody believes it.
