@@ -1,11 +1,11 @@
 import ./pot { Gift }
+import ./reading { cells_of }
 
 // The cookbook as a player would use it: the soup's worth, from the printed page alone.
 fn worth_by_the_book(cards: [Ingredient]) -> Int {
   added = cards.map(card => "{card.name}")
   page().lines().sum(line => {
-    cells = line.split_text("  ").filter(cell => not cell.is_blank()).map(cell => "{cell.trim()}")
-    match cells {
+    match cells_of(line) {
       [card, first, second, _] if card != "INGREDIENT" => {
         count = added.count(other => other == card)
         [first, second].first_items(count).sum(worth => worth.to_int() else panic("not a number"))

@@ -1,8 +1,5 @@
 import ./reading { cook_names, in_120ths, rows_below, unwrapped }
-
-fn gifts_of(pairs: [(Seat, Ingredient)]) -> List<Gift> {
-  pairs.map(((cook, ingredient)) => Gift { cook, ingredient })
-}
+import ./sample_pots { gifts_in_turn, gifts_of }
 
 test "a supper with a copy, a partnership, twins and a bystander" {
   gifts = gifts_of([(0, :tomato), (1, :tomato), (2, :basil), (3, :water), (4, :chili)])
@@ -114,7 +111,7 @@ type CommonCard = Ingredient where it is :tomato | :basil | :cream | :lemon | :w
 
 test "the remarks are all true, and none is left out" (turns: [CommonCard; 15]) {
   for size in [5, 10, 15] {
-    gifts = List.filled_by(size, at => Gift { cook: at % 5, ingredient: turns[at] })
+    gifts = gifts_in_turn(turns[..size])
     remarks = copies_in(gifts) + twins_in(gifts) + bystanders_in(gifts)
     (_, after_table) = page(gifts).cut_text("\n\n")
     expect unwrapped(after_table else "") == remarks.join(" ")

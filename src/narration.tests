@@ -1,11 +1,11 @@
 import ./promises { Offer }
 import ./reading { is_change, unwrapped }
 import ./recipes { Ingredient }
+import ./sample_pots { gifts_in_turn, table_of }
 
 // The player goes first, and these go in, one for each turn.
 fn told(turns: [Ingredient], made: [Promise] = []) -> Text {
-  gifts = List.filled_by(turns.size, at => Gift { cook: at % 5, ingredient: turns[at] })
-  last_turn(Table { first_cook: 0, pot: gifts, promises: made })
+  last_turn(Table { ..table_of(turns), promises: made })
 }
 
 test "a turn says what it did to the player's share" {
@@ -46,10 +46,8 @@ test "a long turn doesn't split the change in share across lines" {
 }
 
 test "earlier turns are told as they happened, without the promises that came later" {
-  turns: List<Ingredient> = [:onion, :water, :leek, :fish]
   table = Table {
-    first_cook: 0,
-    pot: List.filled_by(4, at => Gift { cook: at, ingredient: turns[at] }),
+    ..table_of([:onion, :water, :leek, :fish]),
     promises: [
       Promise { cook: 2, offer: Offer { gives: :basil, wants: :tomato }, made_at: 2 },
       Promise { cook: 3, offer: Offer { gives: :bacon, wants: :beans }, made_at: 3 },
@@ -70,7 +68,7 @@ test "earlier turns are told as they happened, without the promises that came la
 test "any turn names just the blends that it completes, and any change in the player's share" (
   turns: [Ingredient; 15],
 ) {
-  gifts = List.filled_by(15, at => Gift { cook: at % 5, ingredient: turns[at] })
+  gifts = gifts_in_turn(turns)
   for at, card in turns {
     story = unwrapped(told(turns[..=at]))
     for blend in Blend.all {

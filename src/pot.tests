@@ -1,30 +1,27 @@
 import random
-
-fn gifts(pairs: [(Seat, Ingredient)]) -> List<Gift> {
-  pairs.map(((cook, ingredient)) => Gift { cook, ingredient })
-}
+import ./sample_pots { gifts_of }
 
 fn shares(pot: [Gift]) -> List<Int> { List.filled_by(5, cook => share(pot, cook)) }
 
 test "an onion's cook keeps all of its worth, until there's a second onion" {
-  expect shares(gifts([(0, :onion)])) == [6 * 120, 0, 0, 0, 0]
-  expect shares(gifts([(0, :onion), (3, :onion)])) == [4 * 120, 0, 0, 4 * 120, 0]
+  expect shares(gifts_of([(0, :onion)])) == [6 * 120, 0, 0, 0, 0]
+  expect shares(gifts_of([(0, :onion), (3, :onion)])) == [4 * 120, 0, 0, 4 * 120, 0]
 }
 
 test "partners split their blend, and the scarcer ingredient earns more of it" {
-  expect shares(gifts([(0, :tomato), (1, :basil)])) == [8 * 120, 6 * 120, 0, 0, 0]
+  expect shares(gifts_of([(0, :tomato), (1, :basil)])) == [8 * 120, 6 * 120, 0, 0, 0]
 
   // The tomato earns 4 and two thirds of 8. Each basil earns half of 2 and a sixth of 8.
-  expect shares(gifts([(0, :tomato), (1, :basil), (2, :basil)])) == [1120, 280, 280, 0, 0]
+  expect shares(gifts_of([(0, :tomato), (1, :basil), (2, :basil)])) == [1120, 280, 280, 0, 0]
 }
 
 test "a clash is blamed on both cooks, and can leave one in debt" {
-  expect shares(gifts([(0, :cream), (1, :lemon)])) == [120, -240, 0, 0, 0]
+  expect shares(gifts_of([(0, :cream), (1, :lemon)])) == [120, -240, 0, 0, 0]
 }
 
 test "an empty pot and a pot of water earn nothing" {
   expect shares([]) == [0, 0, 0, 0, 0]
-  expect shares(gifts([(0, :water), (0, :water), (1, :leek)])) == [0, 360, 0, 0, 0]
+  expect shares(gifts_of([(0, :water), (0, :water), (1, :leek)])) == [0, 360, 0, 0, 0]
 }
 
 // The spec's own words, slowly: the cooks really do join in each of the orders.

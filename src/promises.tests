@@ -1,11 +1,10 @@
+import ./sample_pots { table_of }
+
 const basil_for_tomato = Offer { gives: :basil, wants: :tomato }
 const promise = Promise { cook: 0, offer: basil_for_tomato, made_at: 0 }
 
 // Seat 0 makes the promise, and then these go in, one for each turn.
-fn promised_table(turns: [Ingredient]) -> Table {
-  gifts = List.filled_by(turns.size, at => Gift { cook: at % 5, ingredient: turns[at] })
-  Table { first_cook: 0, pot: gifts, promises: [promise] }
-}
+fn promised_table(turns: [Ingredient]) -> Table { Table { ..table_of(turns), promises: [promise] } }
 
 fn standing_after(turns: [Ingredient]) -> Standing { promise.standing(promised_table(turns)) }
 
@@ -46,7 +45,7 @@ type Card = Ingredient where it is :basil | :tomato | :water
 test "a promise stands as the notes say, after every turn" (turns: [Card; 15], made_at: Turn) {
   made = Promise { cook: made_at % 5, offer: basil_for_tomato, made_at }
   for size in made_at..=15 {
-    table = Table { ..promised_table(turns[..size]), promises: [made] }
+    table = Table { ..table_of(turns[..size]), promises: [made] }
     own_turns = List.filled_by(15, at => at).filter(at => at >= made_at and at % 5 == made.cook)
     taken = own_turns.filter(at => at < size)
     deciding = taken.first_where(at => turns[at] == :basil or turns[made_at..at].has(:tomato))

@@ -3,16 +3,19 @@
 // The cooks in the order of their seats.
 pub const cook_names: List<Text> = ["You", "Magda", "Otto", "Fenna", "Bram"]
 
-// The rows of the table below a heading. Two spaces or more part one cell from the next.
+// The cells in a row of a table. Two spaces or more part one from the next.
+pub fn cells_of(line: Str) -> List<Text> {
+  line.split_text("  ").filter(cell => not cell.is_blank()).map(cell => "{cell.trim()}")
+}
+
+// The rows of the table below a heading.
 pub fn rows_below(screen: Str, heading: Str) -> List<List<Text>> {
   lines = screen.lines()
   at = lines.find_where(line => line.contains(heading)) else panic("no heading: {heading}")
   var rows = List<List<Text>>()
   for line in lines[at + 1..] {
     if not line.starts_with("  ") { break }
-    rows.push(
-      line.split_text("  ").filter(cell => not cell.is_blank()).map(cell => "{cell.trim()}")
-    )
+    rows.push(cells_of(line))
   }
 
   rows

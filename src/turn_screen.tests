@@ -1,6 +1,7 @@
 import ./narration
 import ./promises { Offer, Promise }
 import ./reading { cook_names, is_change, is_rounded, rows_below, unwrapped }
+import ./sample_pots { gifts_in_turn, table_of }
 
 test "each card shows what it would do to the soup and to the player's share" {
   gifts: List<Gift> = [Gift { cook: 3, ingredient: :onion }, Gift { cook: 4, ingredient: :cream }]
@@ -59,7 +60,7 @@ test "the shares, previews and notes are right for any pot" (
 ) {
   for turn in 1..=3 {
     size = (5 - first_cook) % 5 + 5 * (turn - 1)
-    gifts = List.filled_by(size, at => Gift { cook: (first_cook + at) % 5, ingredient: turns[at] })
+    gifts = gifts_in_turn(turns[..size], first_cook)
     cards = Ingredient.all.filter(card => card != :water)
     screen = page(View { cook: 0, pantry: cards, table: Table { first_cook, pot: gifts } })
     if size > 0 {
@@ -86,25 +87,15 @@ test "the shares, previews and notes are right for any pot" (
   }
 }
 
-// The table after these cards went in, one for each turn.
-fn table_of(first_cook: Seat, turns: [Ingredient]) -> Table {
-  pot = List.filled_by(turns.size, at => Gift {
-    cook: (first_cook + at) % 5,
-    ingredient: turns[at],
-  })
-
-  Table { first_cook, pot }
-}
-
 fn preview_of_cream(table: Table) -> Text {
   rows_below(page(View { cook: 0, pantry: [:cream], table }), "Your pantry")[1][3]
 }
 
 test "a change of less than a twentieth is previewed as a fraction" {
-  loss = table_of(3, [:lemon, :cream, :fish, :tomato, :tomato, :tomato, :cream])
+  loss = table_of([:lemon, :cream, :fish, :tomato, :tomato, :tomato, :cream], first_cook: 3)
   expect preview_of_cream(loss) == "-1/30"
 
-  gain = table_of(2, [:lemon, :lemon, :cream, :tomato, :cream, :cream, :lemon, :cream])
+  gain = table_of([:lemon, :lemon, :cream, :tomato, :cream, :cream, :lemon, :cream], first_cook: 2)
   expect preview_of_cream(gain) == "+1/60"
 }
 
@@ -117,8 +108,8 @@ test "a change near zero is previewed and told as zero only if it is zero" {
     for number in 0..3.pow(6) {
       var turns = List.filled_by(6, at => clashing[number / 3.pow(at) % 3])
       turns.insert(2, own_card)
-      before = table_of(3, turns)
-      after = table_of(3, turns + [:cream])
+      before = table_of(turns, first_cook: 3)
+      after = table_of(turns + [:cream], first_cook: 3)
       change = pot.share(after.pot, 0) - pot.share(before.pot, 0)
       if change.abs() > 12 { continue }
 

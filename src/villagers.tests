@@ -1,11 +1,7 @@
 import ./cooks { Villager }
 import ./promises { Promise }
-import ./supper { Table }
+import ./sample_pots { gifts_in_turn, gifts_of }
 import ./vetoes { Veto }
-
-fn gifts_of(pairs: [(Seat, Ingredient)]) -> List<Gift> {
-  pairs.map(((cook, ingredient)) => Gift { cook, ingredient })
-}
 
 fn view_for(villager: Villager, pantry: [Ingredient], pairs: [(Seat, Ingredient)]) -> View {
   View { cook: Int(villager) + 1, pantry, table: Table { first_cook: 0, pot: gifts_of(pairs) } }
@@ -48,7 +44,7 @@ test "no card would be missed more than the best gift, and more of it is still b
   turns: [CommonCard; 11],
 ) {
   for size in 0..=11 {
-    gifts = List.filled_by(size, at => Gift { cook: at % 5, ingredient: turns[at] })
+    gifts = gifts_in_turn(turns[..size])
     best = best_gift(gifts)
     highest = if best is some(card) { missed(gifts, card) } else { 0 }
     expect Ingredient.all.all(card => missed(gifts, card) <= highest)
