@@ -2,6 +2,17 @@
 # Runs the built program, $PROGRAM, in an empty folder.
 set -eu
 
+deck="onion carrot celery potato leek tomato basil beans chili bacon fish cream lemon"
+
+# Plays a game of 2,000 suppers from the lines on standard input, and saves what's printed in $1.
+# The game has to end, every line has to fit a terminal, and Otto has to keep his word.
+play_long_game() {
+  "$PROGRAM" --seed 1 --suppers 2000 > "$1"
+  [ "$(grep -c 'Supper is served' "$1")" = 2000 ]
+  [ "$(grep -c 'Spoonfuls in all' "$1")" = 1 ]
+  awk 'length > 80 || /^Otto .* not the promised/ { print; bad = 1 } END { exit bad }' "$1"
+}
+
 # A whole game, with a line that isn't UTF-8 and a look at the cookbook on the way.
 {
   printf '\377\376\ncookbook\n'
@@ -30,11 +41,9 @@ wait $!
 { head -c 20000000 /dev/zero | tr '\0' ' '; echo pass; } | "$PROGRAM" --seed 1 > wide
 grep -q 'You add water' wide
 
-# A very long game still ends, and every line fits a terminal.
+# A long game, with a question at each supper.
 awk 'BEGIN { for (i = 0; i < 2000; i++) printf "%d\n1\n1\nwhy bram\n\n", i % 2 + 1 }' |
-  "$PROGRAM" --seed 1 --suppers 2000 > long
-[ "$(grep -c 'Spoonfuls in all' long)" = 1 ]
-awk 'length > 80 { print "too wide: " $0; bad = 1 } END { exit bad }' long
+  play_long_game long
 
 # Each of its suppers is numbered, has fifteen turns told and is served, in that order.
 awk 'BEGIN {
@@ -48,37 +57,31 @@ awk 'BEGIN { split("You Magda Otto Fenna Bram", names); for (at in names) seat[n
   /====|----/ { print }
   /^[A-Z][a-z]+ adds? / { print seat[$1] }' long | cmp - expected
 
-# A long game with a try for a swap on every turn ends and fits too, and Otto keeps his word in it.
-awk 'BEGIN {
-  split("onion carrot celery potato leek tomato basil beans chili bacon fish cream lemon", cards)
+# A long game with a try for a swap on every turn. Each villager swaps at least once.
+awk -v deck="$deck" 'BEGIN {
+  split(deck, cards)
   split("magda otto fenna bram", cooks)
   for (turn = 0; turn < 6000; turn++) {
     print "swap for " cards[turn % 13 + 1] "\nlook"
     for (at = 1; at <= 13; at++) print "swap " cards[at] " with " cooks[turn % 4 + 1]
     print (turn % 3 == 2 ? "1\n" : "1")
   }
-}' | "$PROGRAM" --seed 1 --suppers 2000 > swapping
-[ "$(grep -c 'Supper is served' swapping)" = 2000 ]
-[ "$(grep -c 'Spoonfuls in all' swapping)" = 1 ]
+}' | play_long_game swapping
 for cook in Magda Otto Fenna Bram; do grep -q "^You give $cook " swapping; done
-awk 'length > 80 || /^Otto .* not the promised/ { print; bad = 1 } END { exit bad }' swapping
 
-# So does one with a try for a veto on every turn. One a supper is allowed, and in its round nobody
+# A long game with a try for a veto on every turn. One a supper is allowed, and in its round nobody
 # but the player adds that card, unless it's Otto and he has promised it.
-awk 'BEGIN {
-  split("onion carrot celery potato leek tomato basil beans chili bacon fish cream lemon", cards)
+awk -v deck="$deck" 'BEGIN {
+  split(deck, cards)
   for (turn = 0; turn < 6000; turn++) {
     print (turn % 3 < int(turn / 3) % 3 ? "veto" : "veto " cards[turn % 13 + 1])
     print (turn % 3 == 2 ? "1\n" : "1")
   }
-}' | "$PROGRAM" --seed 1 --suppers 2000 > vetoing
-[ "$(grep -c 'Supper is served' vetoing)" = 2000 ]
+}' | play_long_game vetoing
 [ "$(grep -c '^You veto' vetoing)" = 2000 ]
-[ "$(grep -c 'Spoonfuls in all' vetoing)" = 1 ]
 awk '/^You veto/ { card = $3 }
   /^Your pantry|Supper is served/ { card = "" }
   card != "" && $0 ~ "^[A-Z][a-z]+ adds " card && !/^Otto adds [a-z]+, as promised/ { print; bad = 1 }
-  length > 80 || /^Otto .* not the promised/ { print; bad = 1 }
   END { exit bad }' vetoing
 
 # Otto adds the card in that round just when the reply said that he would, and it often does say so.
