@@ -1,9 +1,62 @@
 import ./reading { cook_names, in_120ths, is_change, rows_below, unwrapped }
 import ./swap_model
 
+// ---- The prompts and refusals that are expected ----
+
+const turn_prompt: Text =
+  "\nWhat will you add? (a name or a number; swap, veto, offer, why, cookbook, help)\n"
+
+const supper_prompt: Text = "\nPress Enter for the next supper, or ask why, as in \"why magda\".\n"
+const tally_prompt: Text = "\nPress Enter for the final tally, or ask why, as in \"why magda\".\n"
+
+const unknown: Text = "I don't know that one. Type help for the commands.\n"
+const offer_advice: Text = "Make an offer with two cards, as in \"offer basil for tomato\".\n"
+
+const swap_advice: Text =
+  "Ask with \"swap for basil\", and then agree with \"swap beans with otto\".\n"
+
+const asked_already: Text = "You can ask for one card a turn.\n"
+const disbelieved: Text = "Nobody will swap with you, after your broken promise.\n"
+const not_agreed: Text = "Nobody has agreed to that swap.\n"
+const veto_advice: Text = "Veto one card, as in \"veto fish\".\n"
+const vetoed_already: Text = "You have one veto a supper.\n"
+
+// ---- Playing a game ----
+
+const real_cards: List<Ingredient> = Ingredient.all.filter(card => card != :water)
+
+type Pick = Int where 1 <= it <= 7
+
+// Each pick is one of the player's turns, and wraps round to a card that they hold.
+type Picks = [Pick; 3]
+
+fn Game.play(edit self, pick: Pick) -> Text {
+  @respond("{1 + (pick - 1) % @supper.view(player).choices().size}")
+}
+
+// Types these lines, and returns the reply to the last, without the prompt of a turn.
+fn Game.type_lines(edit self, lines: [Str]) -> Text {
+  var reply = ""
+  for line in lines { reply = @respond(line) }
+  reply.trim_suffix(turn_prompt)
+}
+
 fn Game.finish_supper(edit self, line: Str) {
   while not @is_served() { _ = @respond(line) }
 }
+
+// A game at the supper that this cook leads.
+fn led_by(leader: Seat, seed: Int) -> Game {
+  var game = Game.new(seed, 5)
+  for _ in 0..leader { _ = game.type_lines(["pass", "pass", "pass", ""]) }
+  game
+}
+
+fn Game.pantries(self) -> List<List<Ingredient>> {
+  List.filled_by(5, cook => @supper.view(cook).pantry)
+}
+
+// ---- Any line ----
 
 test "the scores add up to all the soups, and each cook leads one supper in five" (seed: Int) {
   var game = Game.new(seed, 5), soup = 0, leaders = List<Int>()
@@ -35,14 +88,6 @@ test "a line that's refused doesn't cost the turn" {
   expect game.respond("").starts_with("\nWhat will you add?")
   expect game.supper.view(player) == before
 }
-
-const turn_prompt: Text =
-  "\nWhat will you add? (a name or a number; swap, veto, offer, why, cookbook, help)\n"
-
-const supper_prompt: Text = "\nPress Enter for the next supper, or ask why, as in \"why magda\".\n"
-const tally_prompt: Text = "\nPress Enter for the final tally, or ask why, as in \"why magda\".\n"
-const offer_advice: Text = "Make an offer with two cards, as in \"offer basil for tomato\".\n"
-const unknown: Text = "I don't know that one. Type help for the commands.\n"
 
 test "an offer without two cards is shown how to make one" {
   var game = Game.new(5, 1)
@@ -121,8 +166,6 @@ test "Otto never breaks a promise" (seed: Int, picks: List<Pick>) {
   expect not promises.liars(game.supper.table).has(2)
 }
 
-type Pick = Int where 1 <= it <= 7
-
 test "the player can bluff, and is doubted at the next supper but not the one after" {
   var seed = 0
   while not Game.new(seed, 3).supper.view(player).pantry.has(:carrot) { seed += 1 }
@@ -178,21 +221,6 @@ test "no lines crash a game, cheat the scores or overflow the terminal" (
   }
 }
 
-// Each pick is one of the player's turns, and wraps round to a card that they hold.
-type Picks = [Pick; 3]
-
-fn Game.play(edit self, pick: Pick) -> Text {
-  @respond("{1 + (pick - 1) % @supper.view(player).choices().size}")
-}
-
-// A game at the start of its second supper, where the villagers have played first.
-fn at_second_supper(seed: Int) -> Game {
-  var game = Game.new(seed, 2)
-  game.finish_supper("1")
-  _ = game.respond("")
-  game
-}
-
 // The cards that a screen lists in the player's pantry, with "leek x2" as two.
 fn pantry_on(screen: Str) -> List<Text> {
   rows_below(screen, "Your pantry")[1..].flat_map(row => {
@@ -218,7 +246,7 @@ test "every screen shows the player's own pantry, and look repeats it" (seed: In
 }
 
 test "a number adds the card that's printed beside it, as its name does" (seed: Int, picks: Picks) {
-  var game = at_second_supper(seed)
+  var game = led_by(1, seed)
   for pick in picks {
     at = game.supper.table.pot.size
     for row in rows_below(game.respond("look"), "Your pantry")[1..] {
@@ -260,7 +288,7 @@ test "each cook is served their own share, and the tally adds up their bowls" (
 }
 
 test "why explains the share of the cook who's named" (seed: Int, picks: Picks) {
-  var game = at_second_supper(seed)
+  var game = led_by(1, seed)
   for pick in picks {
     _ = game.play(pick)
     for cook, name in cook_names {
@@ -305,7 +333,7 @@ test "a real supper replays from each cook's own pantry, and nothing else" (
   picks: Picks,
 ) {
   var game = Game.new(seed, 1)
-  var pantries = List.filled_by(5, cook => game.supper.view(cook).pantry)
+  var pantries = game.pantries()
   for pick in picks { _ = game.play(pick) }
 
   var table = Table { first_cook: 0 }
@@ -325,7 +353,7 @@ test "a real supper replays from each cook's own pantry, and nothing else" (
   }
 
   expect table == game.supper.table
-  expect pantries == List.filled_by(5, cook => game.supper.view(cook).pantry)
+  expect pantries == game.pantries()
 }
 
 test "each supper is a fresh deal from the whole deck" (seed: Int) {
@@ -396,7 +424,7 @@ test "two deals with the same pantry for the player read the same, until a card 
 }
 
 test "help and the cookbook are shown, and change nothing" {
-  var game = at_second_supper(1)
+  var game = led_by(1, 1)
   before = game.respond("look")
   expect game.respond(each("help", "?")) == commands.help + game.prompt()
   expect game.respond("cookbook").starts_with(cookbook.page())
@@ -567,25 +595,12 @@ test "so is any supper of a game that's too long to play through" (
   _ = game.check_supper(opening, number, number + later, picks)
 }
 
-const swap_advice: Text =
-  "Ask with \"swap for basil\", and then agree with \"swap beans with otto\".\n"
-
-const asked_already: Text = "You can ask for one card a turn.\n"
-const disbelieved: Text = "Nobody will swap with you, after your broken promise.\n"
-
 const leek_answer: Text = """
   Adding leek now would change your share by +3.0.
   Otto would swap leek for your potato, tomato, beans or bacon.
   Fenna would swap leek for your potato, tomato, beans or bacon.
 
   """
-
-// Types these lines, and returns the reply to the last, without the prompt of a turn.
-fn Game.type_lines(edit self, lines: [Str]) -> Text {
-  var reply = ""
-  for line in lines { reply = @respond(line) }
-  reply.trim_suffix(turn_prompt)
-}
 
 test "the player may ask once a turn, and look repeats the answer until a card is added" {
   var game = Game.new(5, 1), unasked = Game.new(5, 1)
@@ -654,8 +669,6 @@ test "a game goes just the same if the player asks for cards and never swaps" (
     expect asking.supper == quiet.supper and asking.respond("") == quiet.respond("")
   }
 }
-
-const not_agreed: Text = "Nobody has agreed to that swap.\n"
 
 test "only the standing terms can be taken, and taking one ends them all" {
   var game = Game.new(5, 1)
@@ -777,12 +790,6 @@ test "on the player's last turn, only a villager who plays after them will swap"
     .starts_with("\nYou add leek. Your share: +5.0.\nMagda adds onion.\n")
 }
 
-const real_cards: List<Ingredient> = Ingredient.all.filter(card => card != :water)
-
-fn Game.pantries(self) -> List<List<Ingredient>> {
-  List.filled_by(5, cook => @supper.view(cook).pantry)
-}
-
 // Asks for a card, and expects the model's answer.
 fn Game.check_answer(edit self, wanted: Ingredient) {
   before = copy self
@@ -842,13 +849,6 @@ fn Game.after_each_swap(self) -> List<Game> {
   swapped
 }
 
-// A game at the supper that this cook leads.
-fn led_by(leader: Seat, seed: Int) -> Game {
-  var game = Game.new(seed, 5)
-  for _ in 0..leader { _ = game.type_lines(["pass", "pass", "pass", ""]) }
-  game
-}
-
 test "every answer and swap matches the model, in a game with a swap on each turn" (
   seed: Int,
   leader: Seat,
@@ -889,9 +889,6 @@ test "Otto keeps his word to a player who tries to swap for the card that he's p
 
   expect refused >= 10 and swapped >= 3
 }
-
-const veto_advice: Text = "Veto one card, as in \"veto fish\".\n"
-const vetoed_already: Text = "You have one veto a supper.\n"
 
 test "a veto keeps Magda from copying for one round, and the player may add the card" {
   expect Game.new(9, 1).type_lines(["fish"]).contains("Magda adds fish.")
