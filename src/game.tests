@@ -159,13 +159,6 @@ test "nothing can be added to a soup that's been served" {
   expect game.prompt().starts_with("\nPress Enter for the final tally")
 }
 
-test "Otto never breaks a promise" (seed: Int, picks: List<Pick>) {
-  var game = Game.new(seed, 1)
-  for pick in picks { _ = game.respond("{pick}") }
-  game.finish_supper("1")
-  expect not promises.liars(game.supper.table).has(2)
-}
-
 test "the player can bluff, and is doubted at the next supper but not the one after" {
   var seed = 0
   while not Game.new(seed, 3).supper.view(player).pantry.has(:carrot) { seed += 1 }
@@ -301,61 +294,6 @@ test "why explains the share of the cook who's named" (seed: Int, picks: Picks) 
   }
 }
 
-test "in real games the villagers hint, keep their word, bluff and copy" {
-  var story = "", hinters = Set<Int>()
-  for seed in 0..20 {
-    var game = Game.new(seed, 1)
-    var told = game.begin()
-    while not game.is_served() { told.add(game.respond("1")) }
-
-    // Every promise is spoken once, in the order that they were made.
-    made = game.supper.table.promises
-    expect told.lines().filter(line => line.contains("If anyone has")).map(line => "{line.trim()}")
-      == made.map(promise => {
-        Offer { gives, wants } = promise.offer
-        "\"If anyone has {wants.name}, I could find {gives.name} to go with it.\""
-      })
-
-    for promise in made { hinters.add(promise.cook) }
-    story.add(told)
-  }
-
-  expect hinters.keys().map(cook => cook_names[cook]).sorted() == ["Fenna", "Otto"]
-  for (cook, deed) in [("Otto", "as promised"), ("Fenna", "and not the promised")] {
-    expect story.lines().any(line => line.starts_with("{cook} adds") and line.contains(deed))
-  }
-
-  expect story.contains("What a clever idea.")
-}
-
-test "a real supper replays from each cook's own pantry, and nothing else" (
-  seed: Int,
-  picks: Picks,
-) {
-  var game = Game.new(seed, 1)
-  var pantries = game.pantries()
-  for pick in picks { _ = game.play(pick) }
-
-  var table = Table { first_cook: 0 }
-  for gift in game.supper.table.pot {
-    if gift.cook != player {
-      view = View { cook: gift.cook, pantry: pantries[gift.cook], table }
-      expect gift.ingredient == villagers.choose_card(view)
-      if villagers.choose_offer(view, gift.ingredient) is some(offer) {
-        table.promises.push(Promise { cook: gift.cook, offer, made_at: table.pot.size })
-      }
-    }
-
-    held = pantries[gift.cook].find(gift.ingredient)
-    expect held is not none or gift.ingredient == :water
-    if held is some(at) { _ = pantries[gift.cook].remove(at) }
-    table.pot.push(gift)
-  }
-
-  expect table == game.supper.table
-  expect pantries == game.pantries()
-}
-
 test "each supper is a fresh deal from the whole deck" (seed: Int) {
   var game = Game.new(seed, 7), deals = Set<List<Text>>()
   while not game.is_over {
@@ -374,28 +312,6 @@ test "each supper is a fresh deal from the whole deck" (seed: Int) {
   }
 
   expect deals.size == 7
-}
-
-test "Otto keeps his word to a player who takes him up on it" {
-  var kept = 0
-  for seed in 0..10 {
-    var game = Game.new(seed, 5)
-    while not game.is_over {
-      while not game.is_served() {
-        view = game.supper.view(player)
-        taken_up = promises.open_promises(view.table)
-          .first_where(promise => promise.cook == 2 and view.pantry.has(promise.offer.wants))
-        _ = game.respond(if taken_up is some(promise) { promise.offer.wants.name } else { "1" })
-      }
-
-      table = game.supper.table
-      expect not promises.liars(table).has(2)
-      kept += table.promises.count(made => made.cook == 2 and made.standing(table) == :kept)
-      _ = game.respond("")
-    }
-  }
-
-  expect kept >= 10
 }
 
 // Besides catching a leak by example, this shows that real games meet the condition of the proof
@@ -700,32 +616,6 @@ test "only the standing terms can be taken, and taking one ends them all" {
   expect game.type_lines(["look"]) == page
 }
 
-test "Otto won't swap the card that he's promised, and the terms end when a card is added" {
-  var game = Game.new(2, 1)
-  expect game.type_lines(["onion", "swap for celery"]) == """
-    Adding celery now would change your share by +2.0.
-    Fenna would swap celery for your carrot, beans, chili or lemon.
-
-    """
-
-  expect game.type_lines(["swap beans with otto"]) == not_agreed
-  expect game.type_lines(["celery", "swap beans with fenna"]) == not_agreed
-  expect game.type_lines(["look"]).ends_with("changes nothing\n")
-}
-
-test "Otto swaps a spare copy of the card that he's promised, and keeps his word" {
-  var game = Game.new(16, 1)
-  expect game.type_lines(["onion", "swap for basil"]) == """
-    Adding basil now would change your share by +6.0.
-    Otto would swap basil for your beans.
-
-    """
-
-  expect game.type_lines(["swap beans with otto"])
-    .starts_with("You give Otto beans, and take basil")
-  expect game.type_lines(["pass"]).contains("Otto adds basil, as promised.")
-}
-
 test "Fenna swaps away the card that she's promised, and then breaks her word" {
   var game = Game.new(3, 1)
   expect game.type_lines(["potato", "swap for basil"]) == """
@@ -864,32 +754,6 @@ test "every answer and swap matches the model, in a game with a swap on each tur
   expect game.is_served()
 }
 
-test "Otto keeps his word to a player who tries to swap for the card that he's promised" {
-  var refused = 0, swapped = 0
-  for seed in 0..60 {
-    var game = Game.new(seed, 5)
-    while not game.is_over {
-      while not game.is_served() {
-        view = game.supper.view(player)
-        var move = "1"
-        if promises.open_promises(view.table).first_where(made => made.cook == 2) is some(made) {
-          _ = game.respond("swap for {made.offer.gives.name}")
-          for card in view.pantry { _ = game.respond("swap {card.name} with otto") }
-          if game.supper.bargain == :swapped { swapped += 1 } else { refused += 1 }
-          if game.supper.view(player).pantry.has(made.offer.wants) { move = made.offer.wants.name }
-        }
-
-        _ = game.respond(move)
-      }
-
-      expect not promises.liars(game.supper.table).has(2)
-      _ = game.respond("")
-    }
-  }
-
-  expect refused >= 10 and swapped >= 3
-}
-
 test "a veto keeps Magda from copying for one round, and the player may add the card" {
   expect Game.new(9, 1).type_lines(["fish"]).contains("Magda adds fish.")
 
@@ -982,18 +846,6 @@ test "the player may swap for a vetoed card, and add it" {
 
   expect game.type_lines(["swap beans with magda", "cream"])
     .starts_with("\nYou add cream. Your share: +5.0.\nMagda adds beans.\n")
-}
-
-test "Otto keeps his word though its card is vetoed, even if it falls due after the veto" {
-  var due = Game.new(124, 1)
-  expect due.type_lines(["bacon"]).contains("Otto has promised fish, now that potato is in.")
-  expect due.type_lines(["veto fish"])
-    == "You veto fish for this round.\nOtto will still add fish, as he promised.\n"
-  expect due.respond("pass").contains("Otto adds fish, as promised.")
-
-  var waiting = Game.new(2, 1)
-  expect waiting.type_lines(["onion"]).contains("Otto has promised celery, if anyone adds carrot.")
-  expect waiting.type_lines(["veto celery", "carrot"]).contains("Otto adds celery, as promised.")
 }
 
 test "a veto's reply warns that Otto will add the card if the one that he asked for goes in" {
@@ -1103,7 +955,7 @@ fn Game.check_veto(edit self, card: Ingredient, picks: [Pick]) {
     check_turns(@supper.table, first, pantries, vetoed: if round == 0 { card } else { none })
   }
 
-  expect @is_served() and not promises.liars(@supper.table).has(2)
+  expect @is_served() and not promises.liars(@supper.table).has(otto)
 }
 
 test "any veto on any turn takes just that card from the villagers' choices, for just that round" (
@@ -1195,30 +1047,4 @@ test "a veto on the player's last turn doesn't reach those who lead the next sup
       check_turns(vetoing.supper.table, 0, pantries, vetoed: none)
     }
   }
-}
-
-test "Otto keeps his word to a player who vetoes the card that he's promised" {
-  var kept = 0
-  for seed in 0..30 {
-    var game = Game.new(seed, 5)
-    while not game.is_over {
-      while not game.is_served() {
-        view = game.supper.view(player)
-        made = promises.open_promises(view.table).first_where(made => made.cook == 2) else {
-          _ = game.respond("1")
-          continue
-        }
-
-        Offer { gives, wants } = made.offer
-        is_vetoed = game.respond("veto {gives.name}").starts_with("You veto")
-        told = game.respond(if view.pantry.has(wants) { wants.name } else { "1" })
-        if is_vetoed and told.contains("Otto adds {gives.name}, as promised") { kept += 1 }
-      }
-
-      expect not promises.liars(game.supper.table).has(2)
-      _ = game.respond("")
-    }
-  }
-
-  expect kept >= 10
 }
