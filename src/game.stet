@@ -1,4 +1,5 @@
 // A whole game. It takes the player's lines and returns what to print, and uses no ports.
+part game/veto_replies
 part game/villager_turns
 part proofs/one_veto_a_supper
 part proofs/only_agreed_swaps
@@ -305,12 +306,6 @@ fn Game.swap(edit self, swap: Swap) -> Text {
   proof swapping_stays_honest(old @supper, @supper, swap, gained)
   partner = cooks.name(swap.partner)
   "You give {partner} {swap.gives.name}, and take {gained.name}.\n\n{@turn_page()}"
-}
-
-fn Game.veto(edit self, card: Ingredient) -> Text {
-  if @is_served() { return already_served }
-  @supper.veto(card) catch _ { return "You have one veto a supper.\n" }
-  "You veto {card.name} for this round.\n{turn_screen.veto_warning(@supper.table, card)}"
 }
 
 // What `look` shows on the player's turn.
