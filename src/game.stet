@@ -1,4 +1,5 @@
 // A whole game. It takes the player's lines and returns what to print, and uses no ports.
+part game/swap_replies
 part game/veto_replies
 part game/villager_turns
 part proofs/one_veto_a_supper
@@ -292,20 +293,6 @@ fn Game.offer(edit self, offer: Offer) -> Text {
   is_believed = promises.is_believed(@supper.table, player)
   reaction = if is_believed { "Ears prick up." } else { "After last time, nobody believes you." }
   "You promise {offer.gives.name} if anyone adds {offer.wants.name}. {reaction}\n"
-}
-
-fn Game.ask_for(edit self, card: Ingredient) -> Text {
-  if @is_served() { return already_served }
-  answer = @supper.ask_for(card) catch reason { return "{reason.message}\n" }
-  turn_screen.answer_text(@supper.view(player), answer)
-}
-
-fn Game.swap(edit self, swap: Swap) -> Text {
-  if @is_served() { return already_served }
-  gained = @supper.swap(swap) catch reason { return "{reason.message}\n" }
-  proof swapping_stays_honest(old @supper, @supper, swap, gained)
-  partner = cooks.name(swap.partner)
-  "You give {partner} {swap.gives.name}, and take {gained.name}.\n\n{@turn_page()}"
 }
 
 // What `look` shows on the player's turn.
