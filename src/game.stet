@@ -1,4 +1,6 @@
 // A whole game. It takes the player's lines and returns what to print, and uses no ports.
+part game/card_replies
+part game/offer_replies
 part game/swap_replies
 part game/veto_replies
 part game/villager_turns
@@ -259,40 +261,6 @@ fn Game.prompt(self) -> Text {
 
   next = if @supper_number < @supper_count { "the next supper" } else { "the final tally" }
   "\nPress Enter for {next}, or ask why, as in \"why magda\".\n"
-}
-
-fn Game.add_numbered(edit self, number: Int) -> Text {
-  if @is_served() { return already_served }
-  choices = @supper.view(player).choices()
-  if not (1 <= number <= choices.size) { return "Choose a number from 1 to {choices.size}.\n" }
-  @add(choices[number - 1])
-}
-
-fn Game.add(edit self, card: Ingredient) -> Text {
-  if @is_served() { return already_served }
-  turn = @supper.table.pot.size
-  @supper.add(card) catch _ { return "You have no {card.name}.\n" }
-  proof adding_stays_honest(old @supper, @supper, Gift { cook: player, ingredient: card })
-  play_villagers(edit @supper)
-  if @is_served() {
-    for cook in 0..5 { @scores[cook] += pot.share(@supper.table.pot, cook) }
-  }
-
-  "\n{@news_since(turn)}"
-}
-
-fn Game.offer(edit self, offer: Offer) -> Text {
-  if @is_served() { return already_served }
-  @supper.promise(offer) catch reason { return "{reason.message}\n" }
-  proof promising_stays_honest(old @supper, @supper, Promise {
-    cook: player,
-    offer,
-    made_at: @supper.table.pot.size,
-  })
-
-  is_believed = promises.is_believed(@supper.table, player)
-  reaction = if is_believed { "Ears prick up." } else { "After last time, nobody believes you." }
-  "You promise {offer.gives.name} if anyone adds {offer.wants.name}. {reaction}\n"
 }
 
 // What `look` shows on the player's turn.

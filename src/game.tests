@@ -71,12 +71,6 @@ test "the scores add up to all the soups, and each cook leads one supper in five
   expect leaders == [0, 1, 2, 3, 4]
 }
 
-test "a player who only adds water gets nothing" (seed: Int) {
-  var game = Game.new(seed, 1)
-  game.finish_supper("pass")
-  expect game.scores[player] == 0
-}
-
 test "a line that's refused doesn't cost the turn" {
   var game = Game.new(1, 1)
   before = game.supper.view(player)
@@ -86,16 +80,6 @@ test "a line that's refused doesn't cost the turn" {
   expect game.respond("turnip").starts_with("I don't know that one.")
   expect game.respond("").starts_with("\nWhat will you add?")
   expect game.supper.view(player) == before
-}
-
-test "an offer without two cards is shown how to make one" {
-  var game = Game.new(5, 1)
-  for line in ["offer", "offer basil", "offer basil for turnip", "  OFFER beans chili"] {
-    expect game.respond(line) == offer_advice + turn_prompt
-  }
-
-  expect game.respond("offer beans for bacon")
-    == "You promise beans if anyone adds bacon. Ears prick up.\n{turn_prompt}"
 }
 
 test "an unknown line is followed by the prompt, and an offer after supper is too late" {
@@ -114,64 +98,12 @@ test "the game knows every word that its prompt lists" {
   }
 }
 
-// Half of these are words of a whole offer, so that drawn lines often come close to one.
-table Word | typed: Str | is_card: Bool {
-  basil    | "basil"    | true
-  tomato   | "Tomato"   | true
-  link     | "FOR"      | false
-  turnip   | "turnip"   | false
-  number   | "1"        | false
-  offer    | "offer"    | false
-}
-
-test "any line that begins with offer is a whole offer, or is shown one and changes nothing" (
-  seed: Int,
-  words: [Word; 4],
-) {
-  var game = Game.new(seed, 1)
-  for turn in 0..=3 {
-    before = copy game
-    for size in 0..=4 {
-      is_whole = size == 3 and words[0].is_card and words[1] == :link and words[2].is_card
-      for (start, gap) in [("offer", " "), ("\t OFFER", "  "), (" oFFer", "\t")] {
-        var tried = copy before
-        reply = tried.respond(start + words[..size].map(word => gap + word.typed).join(""))
-        if turn == 3 {
-          expect reply == "This soup has been served.\n{tally_prompt}"
-        } else {
-          expect (reply == offer_advice + turn_prompt) == not is_whole
-        }
-
-        expect is_whole or tried.supper == before.supper
-      }
-    }
-
-    _ = game.respond("1")
-  }
-}
-
 test "nothing can be added to a soup that's been served" {
   var game = Game.new(1, 1)
   game.finish_supper("1")
   expect game.respond(each("1", "water", "offer basil for tomato"))
     == "This soup has been served.\n{game.prompt()}"
   expect game.prompt().starts_with("\nPress Enter for the final tally")
-}
-
-test "the player can bluff, and is doubted at the next supper but not the one after" {
-  var seed = 0
-  while not Game.new(seed, 3).supper.view(player).pantry.has(:carrot) { seed += 1 }
-  var game = Game.new(seed, 3)
-  expect game.respond("offer lemon for cream").starts_with("Those two don't combine.")
-  expect game.respond("offer celery for carrot")
-    .starts_with("You promise celery if anyone adds carrot. Ears prick up.\n")
-  expect game.respond("carrot").contains("You have promised celery, now that carrot is in.")
-
-  for is_believed in [false, true] {
-    game.finish_supper("pass")
-    _ = game.respond("")
-    expect promises.is_believed(game.supper.table, player) == is_believed
-  }
 }
 
 type Line =
@@ -234,23 +166,6 @@ test "every screen shows the player's own pantry, and look repeats it" (seed: In
 
     expect screen.ends_with(game.respond("look"))
     screen = game.respond("")
-  }
-}
-
-test "a number adds the card that's printed beside it, as its name does" (seed: Int, picks: Picks) {
-  var game = led_by(1, seed)
-  for pick in picks {
-    at = game.supper.table.pot.size
-    for row in rows_below(game.respond("look"), "Your pantry")[1..] {
-      (card, _) = row[1].cut(' ')
-      var by_number = copy game, by_name = copy game
-      reply = by_number.respond(row[0])
-      expect reply.starts_with("\nYou add {card}") and reply == by_name.respond(card)
-      gift = by_number.supper.table.pot[at]
-      expect gift.cook == 0 and gift.ingredient.name == card
-    }
-
-    _ = game.play(pick)
   }
 }
 
@@ -430,34 +345,6 @@ test "every supper is numbered, and each of its turns is told once, in order" (
 }
 
 const marks = ascii_set(".,")
-
-test "a player who breaks a promise is told so, and that the next isn't believed" {
-  var seed = 0
-  while not Game.new(seed, 2).supper.view(player).pantry.has(:carrot) { seed += 1 }
-  var game = Game.new(seed, 2)
-  for line in ["offer celery for carrot", "carrot"] { _ = game.respond(line) }
-  expect game.respond("pass").starts_with("\nYou add water, and not the promised celery.")
-  for line in ["pass", ""] { _ = game.respond(line) }
-
-  // Four villagers can't have added all five of these.
-  offers = [
-    "leek for potato", "basil for tomato", "fish for lemon", "beans for chili", "onion for celery",
-  ]
-  replies = offers.map(offer => game.respond("offer {offer}"))
-  expect replies.count(reply => reply.contains("After last time, nobody believes you.")) == 1
-}
-
-test "a loss of less than a twentieth is told as a fraction" {
-  var game = Game.new(1916, 1)
-  for line in ["celery", "potato"] { _ = game.respond(line) }
-  expect game.respond("tomato").starts_with("""
-
-    You add tomato. Your share: +3.2.
-    Magda adds cream. Your share: -1/30.
-    Otto adds onion.
-
-    """)
-}
 
 // Plays the supper whose opening is given, and expects each screen to be made of just its parts.
 // Those have their own tests, and aren't told which supper it is. Returns what the next line gets.
