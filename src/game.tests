@@ -1,3 +1,4 @@
+// The helpers that all the tests in game/ share, and then the tests of lines that aren't one move.
 import ./reading { cook_names, in_120ths, rows_below, unwrapped }
 
 // ---- The prompts and refusals that are expected ----
@@ -57,20 +58,6 @@ fn Game.pantries(self) -> List<List<Ingredient>> {
 
 // ---- Any line ----
 
-test "the scores add up to all the soups, and each cook leads one supper in five" (seed: Int) {
-  var game = Game.new(seed, 5), soup = 0, leaders = List<Int>()
-  while not game.is_over {
-    game.finish_supper("1")
-    soup += pot.worth(game.supper.table.pot)
-    leaders.push(game.supper.table.pot[0].cook)
-    _ = game.respond("look")
-    _ = game.respond("")
-  }
-
-  expect game.scores.sum() == 120 * soup
-  expect leaders == [0, 1, 2, 3, 4]
-}
-
 test "a line that's refused doesn't cost the turn" {
   var game = Game.new(1, 1)
   before = game.supper.view(player)
@@ -88,14 +75,6 @@ test "an unknown line is followed by the prompt, and an offer after supper is to
   for line in ["potato", "tomato", "beans"] { _ = game.respond(line) }
   expect game.respond("offer") == "This soup has been served.\n{tally_prompt}"
   expect game.respond("turnip") == unknown + tally_prompt
-}
-
-test "the game knows every word that its prompt lists" {
-  var game = Game.new(5, 1)
-  listed = game.begin().lines().last()?.cut(';').1 else panic("the prompt lists no words")
-  for word in listed.trim_suffix(")").split(',') {
-    expect not game.respond(word).contains("don't know")
-  }
 }
 
 test "nothing can be added to a soup that's been served" {
@@ -145,89 +124,6 @@ test "no lines crash a game, cheat the scores or overflow the terminal" (
   }
 }
 
-// The cards that a screen lists in the player's pantry, with "leek x2" as two.
-fn pantry_on(screen: Str) -> List<Text> {
-  rows_below(screen, "Your pantry")[1..].flat_map(row => {
-    (card, count) = row[1].cut_text(" x")
-    List.filled((count else "1").to_int() else panic("not a count"), "{card}")
-  })
-}
-
-test "every screen shows the player's own pantry, and look repeats it" (seed: Int, picks: Picks) {
-  var game = Game.new(seed, 2)
-  var screen = game.begin()
-  for _ in 0..2 {
-    for pick in picks {
-      held = game.supper.view(0).pantry.map(card => "{card.name}")
-      expect pantry_on(screen) == held + ["water"]
-      expect screen.ends_with(game.respond("look"))
-      screen = game.play(pick)
-    }
-
-    expect screen.ends_with(game.respond("look"))
-    screen = game.respond("")
-  }
-}
-
-test "each cook is served their own share, and the tally adds up their bowls" (
-  seed: Int,
-  picks: Picks,
-) {
-  var game = Game.new(seed, 3), totals = [0; 5], screen = ""
-  while not game.is_over {
-    for pick in picks { screen = game.play(pick) }
-    bowls = rows_below(screen, "The bowls")[1..]
-    expect bowls.map(row => row[0]) == cook_names
-    for cook, row in bowls {
-      expect in_120ths(row[2]) == pot.share(game.supper.table.pot, cook)
-      totals[cook] += in_120ths(row[2])
-      score = row[1].to_float() else panic("not a score")
-      expect (120.0 * score - F64(totals[cook])).abs() < 6.001  // That's half of a tenth.
-    }
-
-    screen = game.respond("")
-  }
-
-  tally = rows_below(screen, "Spoonfuls in all")
-  for cook, name in cook_names {
-    expect tally.filter(row => row[1] == name).map(row => in_120ths(row[2])) == [totals[cook]]
-  }
-}
-
-test "why explains the share of the cook who's named" (seed: Int, picks: Picks) {
-  var game = led_by(1, seed)
-  for pick in picks {
-    _ = game.play(pick)
-    for cook, name in cook_names {
-      reply = game.respond("why {name}")
-      expect reply.contains(if cook == 0 { "what your" } else { "what {name}'s" })
-      average = rows_below(reply, "in each place:")[5]
-      expect average[0] == "THE AVERAGE"
-      expect in_120ths(average[1]) == pot.share(game.supper.table.pot, cook)
-    }
-  }
-}
-
-test "each supper is a fresh deal from the whole deck" (seed: Int) {
-  var game = Game.new(seed, 7), deals = Set<List<Text>>()
-  while not game.is_over {
-    // Villagers who sit before the player have played a card already, unless they added water.
-    dealt = List.filled_by(5, cook => {
-      played = game.supper.table.pot.filter(gift => gift.cook == cook and gift.ingredient != :water)
-      game.supper.view(cook).pantry + played.map(gift => gift.ingredient)
-    })
-
-    expect dealt.map(pantry => Int(pantry.size)) == [6, 5, 5, 5, 5]
-    cards = dealt.flat_map(pantry => pantry)
-    expect Ingredient.all.all(card => cards.count(other => other == card) <= card.cards)
-    deals.add(cards.map(card => "{card.name}").sorted() + dealt[0].map(card => "{card.name}"))
-    game.finish_supper("1")
-    _ = game.respond("")
-  }
-
-  expect deals.size == 7
-}
-
 // Besides catching a leak by example, this shows that real games meet the condition of the proof
 // in proofs/pantries_stay_hidden.stet.
 test "two deals with the same pantry for the player read the same, until a card is added" {
@@ -253,12 +149,47 @@ test "two deals with the same pantry for the player read the same, until a card 
   expect pair_count >= 10
 }
 
+// ---- Why, the cookbook and help ----
+
+test "why explains the share of the cook who's named" (seed: Int, picks: Picks) {
+  var game = led_by(1, seed)
+  for pick in picks {
+    _ = game.play(pick)
+    for cook, name in cook_names {
+      reply = game.respond("why {name}")
+      expect reply.contains(if cook == 0 { "what your" } else { "what {name}'s" })
+      average = rows_below(reply, "in each place:")[5]
+      expect average[0] == "THE AVERAGE"
+      expect in_120ths(average[1]) == pot.share(game.supper.table.pot, cook)
+    }
+  }
+}
+
+test "the game knows every word that its prompt lists" {
+  var game = Game.new(5, 1)
+  listed = game.begin().lines().last()?.cut(';').1 else panic("the prompt lists no words")
+  for word in listed.trim_suffix(")").split(',') {
+    expect not game.respond(word).contains("don't know")
+  }
+}
+
 test "help and the cookbook are shown, and change nothing" {
   var game = led_by(1, 1)
   before = game.respond("look")
   expect game.respond(each("help", "?")) == commands.help + game.prompt()
   expect game.respond("cookbook").starts_with(cookbook.page())
   expect game.respond("look") == before
+}
+
+test "help shows both ways to use swap" {
+  examples = commands.help.lines().filter_map(line => commands.parse(line))
+  expect examples.any(command => command is :ask_for(_))
+  expect examples.any(command => command is :swap(_))
+}
+
+test "help shows how to veto, and warns of Otto's promise" {
+  (_, some(advice)) = commands.help.cut_text("veto fish") else panic("help has no veto")
+  expect advice.contains("Otto")
 }
 
 test "help warns that a bluff costs the player their swaps, even at the last supper" {
@@ -309,90 +240,4 @@ test "on every later turn, a broken promise costs just what help says" (seed: In
       }
     }
   }
-}
-
-test "help shows both ways to use swap" {
-  examples = commands.help.lines().filter_map(line => commands.parse(line))
-  expect examples.any(command => command is :ask_for(_))
-  expect examples.any(command => command is :swap(_))
-}
-
-test "help shows how to veto, and warns of Otto's promise" {
-  (_, some(advice)) = commands.help.cut_text("veto fish") else panic("help has no veto")
-  expect advice.contains("Otto")
-}
-
-test "every supper is numbered, and each of its turns is told once, in order" (
-  seed: Int,
-  picks: Picks,
-) {
-  var game = Game.new(seed, 3)
-  var told = game.begin()
-  for number in 1..=3 {
-    expect told.contains("===== Supper {number} of 3 =====")
-    for pick in picks { told.add(game.play(pick)) }
-    turns = told.lines().filter_map(line => match line.words().list() {
-      [cook, "add" | "adds", card, ..] if cook_names.has(cook) => "{cook} {card.trim_chars(marks)}"
-      else => none
-    })
-
-    gifts = game.supper.table.pot
-    expect turns == gifts.map(gift => "{cook_names[gift.cook]} {gift.ingredient.name}")
-    expect told.contains("The bowls, which add up to exactly {pot.worth(gifts)}:")
-    expect told.contains("Press Enter for the next supper") == (number < 3)
-    told = game.respond("")
-  }
-}
-
-const marks = ascii_set(".,")
-
-// Plays the supper whose opening is given, and expects each screen to be made of just its parts.
-// Those have their own tests, and aren't told which supper it is. Returns what the next line gets.
-fn Game.check_supper(edit self, opening: Str, number: Int, count: Int, picks: Picks) -> Text {
-  var screen = "{opening}", start = "\n===== Supper {number} of {count} =====\n", told = 0
-  var totals = copy @scores
-  for pick in picks {
-    story = narration.turns_since(@supper.table, told)
-    page = turn_screen.page(@supper.view(player)) + turn_prompt
-    expect screen == "{start}{story}\n{page}" and @respond("look") == page
-    start = "\n"
-    told = @supper.table.pot.size
-    screen = @play(pick)
-  }
-
-  gifts = @supper.table.pot
-  for cook in 0..5 { totals[cook] += pot.share(gifts, cook) }
-  story = narration.turns_since(@supper.table, told)
-  prompt = if number < count { supper_prompt } else { tally_prompt }
-  page = "{explanation.page(gifts)}\n{serving.bowls(gifts, totals)}{prompt}"
-  expect screen == "\n{story}\n----- Supper is served -----\n{page}" and @respond("look") == page
-
-  next = @respond("")
-  expect (next == "\n{serving.final_tally(totals)}") == (number == count)
-  next
-}
-
-test "each supper of a long game is numbered and told, with nothing added or left out" (
-  seed: Int,
-  picks: Picks,
-) {
-  var game = Game.new(seed, 12)
-  var screen = "{game.begin().trim_prefix(welcome)}"
-  for number in 1..=12 { screen = game.check_supper(screen, number, 12, picks) }
-}
-
-test "so is any supper of a game that's too long to play through" (
-  seed: Int,
-  picks: Picks,
-  earlier: u32,
-  later: u32,
-  scores: [i32; 5],
-) {
-  number = Int(earlier) + 2
-  var game = Game.new(seed, number + later)
-  game.finish_supper("1")
-  game.supper_number = number - 1
-  for cook in 0..5 { game.scores[cook] = scores[cook] }
-  opening = game.respond("")
-  _ = game.check_supper(opening, number, number + later, picks)
 }
