@@ -165,6 +165,25 @@ test "why explains the share of the cook who's named" (seed: Int, picks: Picks) 
   }
 }
 
+test "why answers during a supper, for the pot so far" {
+  var game = Game.new(5, 1)
+  expect game.type_lines(["why"]).ends_with("THE AVERAGE      0\nIt's 0, whoever came before.\n")
+  expect game.type_lines(["potato", "why me"]).ends_with("""
+      arriving first   4
+      arriving second  5
+      arriving third   5
+      arriving fourth  4
+      arriving last    2
+      THE AVERAGE      4
+    At best it's +10, after Otto.
+    At worst it's +2, after Magda.
+
+    """)
+  expect game.type_lines(["why otto"])
+    .ends_with("7\nAt best it's +9, after you.\nAt worst it's +3, alone with the stone.\n")
+  expect game.type_lines(["why fenna"]).ends_with("4\nIt's +4, whoever came before.\n")
+}
+
 test "the game knows every word that its prompt lists" {
   var game = Game.new(5, 1)
   listed = game.begin().lines().last()?.cut(';').1 else panic("the prompt lists no words")
@@ -179,6 +198,49 @@ test "help and the cookbook are shown, and change nothing" {
   expect game.respond(each("help", "?")) == commands.help + game.prompt()
   expect game.respond("cookbook").starts_with(cookbook.page())
   expect game.respond("look") == before
+}
+
+test "the cookbook is the same during a supper and after it" {
+  page = """
+    INGREDIENT  first  second  cards
+    onion          +6      +2      5
+    carrot         +4      +1      4
+    celery         +2      +1      4
+    potato         +4      +2      4
+    leek           +3      +1      3
+    tomato         +4      +1      4
+    basil          +2       0      3
+    beans          +4      +1      4
+    chili          +3       0      3
+    bacon          +7      +2      3
+    fish           +7      +2      3
+    cream          +5      +1      3
+    lemon          +2       0      3
+    water           0       0    any
+
+    COMBINE
+    stock         +12  onion + carrot + celery
+    chowder        +9  potato + fish + cream
+    summer broth   +8  tomato + basil
+    fresh catch    +8  fish + lemon
+    pottage        +6  potato + leek
+    hotpot         +6  beans + bacon
+    firepot        +6  beans + chili
+
+    CLASH
+    curdle  -8  cream + lemon
+    brine   -6  bacon + fish
+    scorch  -6  basil + chili
+    split   -4  tomato + cream
+
+    A third helping adds nothing, and each combination or clash counts once.
+
+    """
+
+  var game = Game.new(5, 1)
+  expect game.respond("cookbook") == page + turn_prompt
+  game.finish_supper("1")
+  expect game.respond("cookbook") == page + tally_prompt
 }
 
 test "help shows both ways to use swap" {

@@ -24,6 +24,7 @@ test "a game needs a supper" with scenarios {
   with_tool(() => {
     refused = run_command("--suppers 0")
     expect refused.exit_code == 2 and refused.stderr.contains("has to be at least 1")
+    expect refused.stdout == "" and refused.stderr.contains("suppers")
   })
 }
 
@@ -33,6 +34,28 @@ test "a game has five suppers, or as many as are asked for" with scenarios {
     played = run_command(options, input: "1\n1\n1\n\n".repeat(6))
     expect played.stdout.count("Supper is served") == count
     expect played.stdout.count("Spoonfuls in all:") == 1
+  })
+}
+
+test "a whole game of five suppers can be won" with scenarios {
+  with_tool(() => {
+    played = run_command(
+      "--seed 27",
+      input: "bacon\npotato\nleek\n\nbeans\nfish\nleek\n\n"
+        + "onion\nbasil\ncarrot\n\nlemon\nonion\ntomato\n\nbacon\npotato\nbeans\n\n",
+    )
+    expect played.exit_code == 0 and played.stdout.ends_with("""
+      Spoonfuls in all:
+        1.  You    84 19/30
+        2.  Bram   79 23/60
+        3.  Magda  74 53/60
+        4.  Otto   74 23/60
+        5.  Fenna  68 43/60
+
+      You win, and carry the stone home!
+      To be dealt these cards again, use --seed 27.
+
+      """)
   })
 }
 

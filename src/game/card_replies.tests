@@ -17,6 +17,22 @@ test "a number adds the card that's printed beside it, as its name does" (seed: 
   }
 }
 
+test "a card may be named in other ways, and one that isn't held is refused" {
+  var game = Game.new(5, 1)
+  for line in ["0", "7"] {
+    expect game.type_lines([line]) == "Choose a number from 1 to 6.\n"
+  }
+
+  expect game.type_lines(["onion"]) == "You have no onion.\n"
+  expect game.type_lines(["add leek"]) == "You have no leek.\n"
+  expect game.respond("add 1").starts_with("\nYou add potato. Your share: +4.0.\n")
+  expect game.respond("Add  Bacon")
+    .starts_with("\nYou add bacon. That makes brine (-6). Your share: +4.0.\n")
+  expect game.respond("water").starts_with("\nYou add water.\n")
+  expect game.respond("add 1") == "This soup has been served.\n{tally_prompt}"
+  expect game.respond("").contains("5.  You    7 1/2\n")
+}
+
 test "a player who only adds water gets nothing" (seed: Int) {
   var game = Game.new(seed, 1)
   game.finish_supper("pass")

@@ -44,6 +44,21 @@ test "any line that begins with offer is a whole offer, or is shown one and chan
   }
 }
 
+test "an offer that's refused is told why" {
+  var game = Game.new(5, 1)
+  for line in ["offer basil for lemon", "offer cream for lemon"] {
+    expect game.type_lines([line]) == "Those two don't combine. The cookbook shows what does.\n"
+  }
+
+  expect game.type_lines(["potato", "offer leek for potato"])
+    == "What you're asking for is in the pot already.\n"
+  expect game.type_lines(["offer beans for chili"])
+    == "You promise beans if anyone adds chili. Ears prick up.\n"
+  expect game.type_lines(["offer bacon for beans"]) == "One promise at a time, please.\n"
+  expect game.type_lines(["pass", "offer chili for beans"])
+    == "This is your last turn, so it's too late to promise anything.\n"
+}
+
 test "the player can bluff, and is doubted at the next supper but not the one after" {
   var seed = 0
   while not Game.new(seed, 3).supper.view(player).pantry.has(:carrot) { seed += 1 }
@@ -74,4 +89,19 @@ test "a player who breaks a promise is told so, and that the next isn't believed
   ]
   replies = offers.map(offer => game.respond("offer {offer}"))
   expect replies.count(reply => reply.contains("After last time, nobody believes you.")) == 1
+}
+
+test "a liar's offer stands, though nobody believes it" {
+  var game = Game.new(3, 2)
+  expect game.type_lines([
+    "offer basil for tomato",
+    "celery",
+    "potato",
+    "1",
+    "",
+    "offer fish for lemon",
+  ]) == "You promise fish if anyone adds lemon. After last time, nobody believes you.\n"
+  expect game.type_lines(["offer beans for chili"]) == "One promise at a time, please.\n"
+  expect game.respond("look")
+    .contains("\nYou have promised fish, if anyone adds lemon. Nobody believes it.\n")
 }

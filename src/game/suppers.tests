@@ -1,4 +1,4 @@
-import ../reading { cook_names, in_120ths, rows_below }
+import ../reading { cook_names, in_120ths, rows_below, unwrapped }
 
 // ---- Deals and scores ----
 
@@ -59,6 +59,30 @@ test "each cook is served their own share, and the tally adds up their bowls" (
   for cook, name in cook_names {
     expect tally.filter(row => row[1] == name).map(row => in_120ths(row[2])) == [totals[cook]]
   }
+}
+
+test "a share can be negative, and comes off the score" {
+  var game = Game.new(388, 1)
+  expect game.type_lines(["2", "2", "2"]).contains("\n  You     -1.7  -1 2/3   (owes the pot)\n")
+  expect game.respond("").contains("\n  5.  You    -1 2/3\n")
+}
+
+test "twins get the same share, and can share the win" {
+  var game = Game.new(1417, 1)
+  expect unwrapped(game.type_lines(["1", "1", "1"]))
+    .contains("Fenna and Bram added the same things, and so get the same share.")
+  expect game.respond("") == """
+
+    Spoonfuls in all:
+      1.  Fenna  12 3/4
+      1.  Bram   12 3/4
+      3.  Otto   8 1/2
+      4.  Magda  8 1/4
+      5.  You    7 3/4
+
+    Fenna and Bram share the stone.
+
+    """
 }
 
 // ---- What's shown ----
