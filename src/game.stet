@@ -22,6 +22,7 @@ import ./narration
 import ./pot { Gift }
 import ./promises { Offer, Promise }
 import ./recipes { Ingredient }
+import ./refusals { Refusal }
 import ./serving { Scores }
 import ./shapley { Seat }
 import ./supper {
@@ -183,6 +184,8 @@ pub fn Game.respond(edit self, line: Str) -> Text {
     :cookbook => "{cookbook.page()}\n"
     :help => commands.help
     :quit => @leave(farewell)
+  } catch refusal {
+    "{refusals.message(refusal)}\n"
   }
 
   reply + @prompt()

@@ -1,6 +1,7 @@
 // Hints at partnerships. A promise is only talk: it may be a bluff, and it never changes a share.
 import ./pot { Gift }
 import ./recipes { Blend, Ingredient }
+import ./refusals { Refusal }
 import ./shapley { Seat }
 import ./supper { Table }
 
@@ -71,13 +72,6 @@ pub fn liars(table: Table) -> List<Seat> {
 // The village remembers a broken promise for the rest of that supper, and all of the next.
 pub fn is_believed(table: Table, cook: Seat) -> Bool {
   not table.earlier_liars.has(cook) and not liars(table).has(cook)
-}
-
-pub table Refusal  | message: Str {
-  last_turn        | "This is your last turn, so it's too late to promise anything."
-  already_promised | "One promise at a time, please."
-  not_partners     | "Those two don't combine. The cookbook shows what does."
-  already_in_pot   | "What you're asking for is in the pot already."
 }
 
 pub fn refusal(table: Table, cook: Seat, offer: Offer) -> Refusal? {

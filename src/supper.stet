@@ -4,6 +4,7 @@ import ./cooks { player }
 import ./pot { Gift }
 import ./promises { Offer, Promise }
 import ./recipes { Ingredient }
+import ./refusals { Refusal }
 import ./shapley { Seat }
 import ./swaps { Answer, Bargain, Swap }
 import ./vetoes { Veto }
@@ -97,9 +98,6 @@ pub proof fn turns_taken(pot: [Gift], first_cook: Seat, cook: Seat) {
   if pot.size > 0 { turns_taken(pot[..pot.size - 1], first_cook, cook) }
 }
 
-pub type NotInPantry { pub ingredient: Ingredient }
-pub type AlreadyVetoed {}
-
 pub fn Supper.deal(edit rng: random.Rng, first_cook: Seat, earlier_liars: [Seat] = []) -> Supper {
   claim result.table == Table { first_cook, earlier_liars } and result.bargain == :unasked
 
@@ -147,7 +145,7 @@ pub fn Supper.add(edit self, ingredient: Ingredient) {
 
   giver = @table.next_cook() else panic("the soup is ready")
   if ingredient != :water {
-    at = @pantries[giver].find(ingredient) else fail NotInPantry { ingredient }
+    at = @pantries[giver].find(ingredient) else fail Refusal.not_in_pantry(ingredient)
     _ = @pantries[giver].remove(at)
   }
 
@@ -186,7 +184,7 @@ pub fn Supper.veto(edit self, card: Ingredient) {
     @table.veto == Veto { card, made_at: @table.pot.size }
   }
 
-  if @table.veto is not none { fail AlreadyVetoed {} }
+  if @table.veto is not none { fail Refusal.already_vetoed }
   @table.veto = Veto { card, made_at: @table.pot.size }
 }
 
@@ -194,9 +192,9 @@ pub fn Supper.veto(edit self, card: Ingredient) {
 pub fn Supper.ask_for(edit self, wanted: Ingredient) -> Answer {
   require @table.next_cook() == player
   claim if not promises.is_believed(old @table, player) {
-    fails swaps.Refusal.disbelieved
+    fails Refusal.disbelieved
   } else if old @bargain != :unasked {
-    fails swaps.Refusal.already_asked
+    fails Refusal.already_asked
   } else {
     succeeds
   }
@@ -234,7 +232,7 @@ pub fn Supper.swap(edit self, swap: Swap) -> Ingredient {
       and is_swapped(old self, self, swap, result)
   }
 
-  gained = swaps.card_gained(@view(player), @bargain, swap) else fail swaps.Refusal.not_agreed
+  gained = swaps.card_gained(@view(player), @bargain, swap) else fail Refusal.not_agreed
   exchange(edit @pantries[player], swap.gives, gained)
   exchange(edit @pantries[swap.partner], gained, swap.gives)
   @bargain = :swapped

@@ -39,7 +39,7 @@ test "a card leaves the pantry, and can't be added again" {
   supper.add(:onion)
   for _ in 0..4 { supper.add(:water) }
   expect supper.view(0).pantry == [:leek, :leek]
-  expect supper.add(:onion) fails NotInPantry { ingredient: :onion }
+  expect supper.add(:onion) fails :not_in_pantry(:onion)
   expect supper.table.next_cook() == 0
 }
 
@@ -94,7 +94,7 @@ test "a veto moves no card and leaves the turn, and there's only one a supper" {
 
   for _ in 0..3 {
     before = copy supper
-    expect supper.veto(:onion) fails AlreadyVetoed {}
+    expect supper.veto(:onion) fails :already_vetoed
     expect supper == before
     for _ in 0..5 { supper.add(:water) }
   }

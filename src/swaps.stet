@@ -2,6 +2,7 @@
 import ./cooks { player }
 import ./promises
 import ./recipes { Ingredient }
+import ./refusals { Refusal }
 import ./shapley { Seat }
 import ./supper { Table, View }
 import ./vetoes { Veto }
@@ -15,12 +16,6 @@ pub type Bargain = unasked | answered(Answer) | swapped
 
 // The player's side of a swap. What they get is the card that they asked for.
 pub data Swap { gives: Ingredient, partner: Seat }
-
-pub table Refusal | message: Str {
-  disbelieved     | "Nobody will swap with you, after your broken promise."
-  already_asked   | "You can ask for one card a turn."
-  not_agreed      | "Nobody has agreed to that swap."
-}
 
 pub fn refusal_to_answer(table: Table, bargain: Bargain) -> Refusal? {
   if not promises.is_believed(table, player) { return :disbelieved }

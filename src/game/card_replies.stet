@@ -4,14 +4,14 @@ part of game
 fn Game.add_numbered(edit self, number: Int) -> Text {
   if @is_served() { return already_served }
   choices = @supper.view(player).choices()
-  if not (1 <= number <= choices.size) { return "Choose a number from 1 to {choices.size}.\n" }
+  if not (1 <= number <= choices.size) { fail Refusal.no_such_number(choices.size) }
   @add(choices[number - 1])
 }
 
 fn Game.add(edit self, card: Ingredient) -> Text {
   if @is_served() { return already_served }
   turn = @supper.table.pot.size
-  @supper.add(card) catch _ { return "You have no {card.name}.\n" }
+  @supper.add(card)
   proof adding_stays_honest(old @supper, @supper, Gift { cook: player, ingredient: card })
   play_villagers(edit @supper)
   if @is_served() {

@@ -3,7 +3,7 @@ part of game
 
 fn Game.offer(edit self, offer: Offer) -> Text {
   if @is_served() { return already_served }
-  @supper.promise(offer) catch reason { return "{reason.message}\n" }
+  @supper.promise(offer)
   proof promising_stays_honest(old @supper, @supper, Promise {
     cook: player,
     offer,
