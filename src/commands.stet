@@ -5,8 +5,10 @@ import ./recipes { Ingredient }
 import ./shapley { Seat }
 import ./swaps { Swap }
 
-pub type Command =
-  | go_on
+pub type Command = go_on | move(Move) | why(Seat) | look | cookbook | help | quit
+
+// What the player can only do on their turn. An unclear move begins as one, but can't be read.
+pub type Move =
   | add(Ingredient)
   | add_numbered(Int)
   | offer(Offer)
@@ -16,11 +18,6 @@ pub type Command =
   | unclear_swap
   | veto(Ingredient)
   | unclear_veto
-  | why(Seat)
-  | look
-  | cookbook
-  | help
-  | quit
 
 pub const help: Text = """
   onion, 3   add that card from your pantry, by its name or its number
@@ -45,8 +42,21 @@ pub const help: Text = """
 
 pub fn parse(line: Str) -> Command? {
   lower = line.lower_ascii()
-  match lower.words().list() {
+  words = lower.words().list()
+  match words {
     [] => :go_on
+    ["why"] => :why(player)
+    ["why", cook] => :why(try seat_named(cook))
+    ["look"] => :look
+    ["cookbook"] => :cookbook
+    ["help"] | ["?"] => :help
+    ["quit"] | ["q"] => :quit
+    else => :move(try parse_move(words))
+  }
+}
+
+fn parse_move(words: [Str]) -> Move? {
+  match words {
     ["pass"] => :add(:water)
     ["offer", gives, "for", wants] => {
       match (Ingredient.from_name(gives), Ingredient.from_name(wants)) {
@@ -65,12 +75,6 @@ pub fn parse(line: Str) -> Command? {
     ["swap", ..] => :unclear_swap
     ["veto", card] => :veto(card_named(card) else return :unclear_veto)
     ["veto", ..] => :unclear_veto
-    ["why"] => :why(player)
-    ["why", cook] => :why(try seat_named(cook))
-    ["look"] => :look
-    ["cookbook"] => :cookbook
-    ["help"] | ["?"] => :help
-    ["quit"] | ["q"] => :quit
     [card] | ["add", card] => {
       if card.to_int() is some(number) { return :add_numbered(number) }
       :add(try Ingredient.from_name(card))
@@ -86,9 +90,9 @@ fn card_named(word: Str) -> Ingredient? {
 }
 
 test "a card is named or numbered, in any case and spacing" {
-  expect parse(each("onion", "  Add  ONION ")) == :add(:onion)
-  expect parse(each("2", "add 2")) == :add_numbered(2)
-  expect parse(each("pass", "water")) == :add(:water)
+  expect parse(each("onion", "  Add  ONION ")) == :move(:add(:onion))
+  expect parse(each("2", "add 2")) == :move(:add_numbered(2))
+  expect parse(each("pass", "water")) == :move(:add(:water))
   expect parse("  ") == :go_on
   expect parse(each("turnip", "add", "onion leek", "99999999999999999999")) is none
 }
@@ -100,27 +104,29 @@ test "why asks about a cook" {
 }
 
 test "an offer names two cards" {
-  expect parse("offer basil for tomato") == :offer(Offer { gives: :basil, wants: :tomato })
-  expect parse(each("offer", "offer basil", "offer basil for turnip")) == :unclear_offer
+  expect parse("offer basil for tomato") == :move(:offer(Offer { gives: :basil, wants: :tomato }))
+  expect parse(each("offer", "offer basil", "offer basil for turnip")) == :move(:unclear_offer)
   expect parse(each("offers", "add offer", "basil for tomato")) is none
 }
 
 test "asking for a swap names one card, which isn't water" {
-  expect parse(each("swap for basil", "  SWAP\tFor  Basil ")) == :ask_for(:basil)
+  expect parse(each("swap for basil", "  SWAP\tFor  Basil ")) == :move(:ask_for(:basil))
   expect parse(each("swap", "swap for", "swap for water", "swap for 1", "swap for leek leek"))
-    == :unclear_swap
+    == :move(:unclear_swap)
   expect parse(each("swaps", "add swap", "for basil")) is none
 }
 
 test "agreeing to a swap names a card and a villager" {
-  expect parse(" Swap  BEANS with Otto") == :swap(Swap { gives: :beans, partner: 2 })
-  expect parse("swap beans with {each("", "me", "you", "leek", "otto bram")}") == :unclear_swap
-  expect parse("swap {each("", "water", "1", "for", "otto")} with otto") == :unclear_swap
+  expect parse(" Swap  BEANS with Otto") == :move(:swap(Swap { gives: :beans, partner: 2 }))
+  expect parse("swap beans with {each("", "me", "you", "leek", "otto bram")}")
+    == :move(:unclear_swap)
+  expect parse("swap {each("", "water", "1", "for", "otto")} with otto") == :move(:unclear_swap)
 }
 
 test "a veto names one card, which isn't water" {
-  expect parse(each("veto fish", "  VETO\t Fish ")) == :veto(:fish)
-  expect parse("veto {each("", "water", "pass", "1", "turnip", "fish bacon")}") == :unclear_veto
+  expect parse(each("veto fish", "  VETO\t Fish ")) == :move(:veto(:fish))
+  expect parse("veto {each("", "water", "pass", "1", "turnip", "fish bacon")}")
+    == :move(:unclear_veto)
   expect parse(each("vetoes", "add veto", "fish veto")) is none
 }
 

@@ -14,7 +14,7 @@ part proofs/veto_reply_comes_true
 part proofs/veto_reply_lemmas
 
 import random
-import ./commands
+import ./commands { Move }
 import ./cookbook
 import ./cooks { player }
 import ./explanation
@@ -53,13 +53,6 @@ const welcome: Text = """
   """
 
 const unknown_line: Text = "I don't know that one. Type help for the commands.\n"
-const how_to_offer: Text = "Make an offer with two cards, as in \"offer basil for tomato\".\n"
-
-const how_to_swap: Text =
-  "Ask with \"swap for basil\", and then agree with \"swap beans with otto\".\n"
-
-const how_to_veto: Text = "Veto one card, as in \"veto fish\".\n"
-const already_served: Text = "This soup has been served.\n"
 const farewell: Text = "You leave the stone for the next traveler.\n"
 
 pub type Game {
@@ -103,7 +96,8 @@ pub fn Game.respond(edit self, line: Str) -> Text {
       is_start_of(seen.pot_with(card), @supper.table.pot)
     } else {
       @supper.table.pot == seen.table.pot
-        and (commands.parse(line) is some(:swap(_)) or @supper.view(player).pantry == seen.pantry)
+        and (commands.parse(line) is some(:move(:swap(_)))
+          or @supper.view(player).pantry == seen.pantry)
     }
   }
 
@@ -161,7 +155,7 @@ pub fn Game.respond(edit self, line: Str) -> Text {
   claim before Supper.promise(supper, offer) {
     supper.table.next_cook() is some(cook)
       and if cook == player {
-        commands.parse(line) == :offer(offer)
+        commands.parse(line) == :move(:offer(offer))
       } else {
         villagers.choose_offer(supper.view(cook), villagers.choose_card(supper.view(cook))) == offer
       }
@@ -169,26 +163,32 @@ pub fn Game.respond(edit self, line: Str) -> Text {
 
   command = commands.parse(line) else return unknown_line + @prompt()
   reply = match command {
+    :move(move) => @make_move(move) catch refusal { "{refusals.message(refusal)}\n" }
     :go_on => if @is_served() { @next_supper() } else { "" }
-    :add(card) => @add(card)
-    :add_numbered(number) => @add_numbered(number)
-    :offer(offer) => @offer(offer)
-    :unclear_offer => if @is_served() { already_served } else { how_to_offer }
-    :ask_for(card) => @ask_for(card)
-    :swap(swap) => @swap(swap)
-    :unclear_swap => if @is_served() { already_served } else { how_to_swap }
-    :veto(card) => @veto(card)
-    :unclear_veto => if @is_served() { already_served } else { how_to_veto }
     :why(cook) => explanation.why(@supper.table.pot, cook)
     :look => if @is_served() { @serving_page() } else { @turn_page() }
     :cookbook => "{cookbook.page()}\n"
     :help => commands.help
     :quit => @leave(farewell)
-  } catch refusal {
-    "{refusals.message(refusal)}\n"
   }
 
   reply + @prompt()
+}
+
+// Returns the reply to a move, or fails with a Refusal.
+fn Game.make_move(edit self, move: Move) -> Text {
+  if @is_served() { fail Refusal.already_served }
+  match move {
+    :add(card) => @add(card)
+    :add_numbered(number) => @add_numbered(number)
+    :offer(offer) => @offer(offer)
+    :ask_for(card) => @ask_for(card)
+    :swap(swap) => @swap(swap)
+    :veto(card) => @veto(card)
+    :unclear_offer => fail Refusal.unclear_offer
+    :unclear_swap => fail Refusal.unclear_swap
+    :unclear_veto => fail Refusal.unclear_veto
+  }
 }
 
 // Ends the game, and returns the final tally if every supper has been played, or else `if_early`.
@@ -203,8 +203,8 @@ pub fn Game.leave(edit self, if_early: Str = "") -> Text {
 // The card that a line names or gives the number of.
 spec fn card_asked_for(line: Str, view: View) -> Ingredient? {
   match commands.parse(line) {
-    some(:add(card)) => card
-    some(:add_numbered(number)) => view.choices().get(number - 1)
+    some(:move(:add(card))) => card
+    some(:move(:add_numbered(number))) => view.choices().get(number - 1)
     else => none
   }
 }
@@ -217,10 +217,10 @@ spec fn is_allowed_move(line: Str, view: View, bargain: Bargain) -> Bool {
 
   if view.table.next_cook() is none { return false }
   match commands.parse(line) {
-    some(:offer(offer)) => promises.refusal(view.table, view.cook, offer) is none
-    some(:ask_for(_)) => bargain == :unasked and promises.is_believed(view.table, view.cook)
-    some(:swap(swap)) => swaps.is_standing(view, bargain, swap)
-    some(:veto(_)) => view.table.veto is none
+    some(:move(:offer(offer))) => promises.refusal(view.table, view.cook, offer) is none
+    some(:move(:ask_for(_))) => bargain == :unasked and promises.is_believed(view.table, view.cook)
+    some(:move(:swap(swap))) => swaps.is_standing(view, bargain, swap)
+    some(:move(:veto(_))) => view.table.veto is none
     else => card_asked_for(line, view) is some(card) and view.choices().has(card)
   }
 }

@@ -245,8 +245,8 @@ test "the cookbook is the same during a supper and after it" {
 
 test "help shows both ways to use swap" {
   examples = commands.help.lines().filter_map(line => commands.parse(line))
-  expect examples.any(command => command is :ask_for(_))
-  expect examples.any(command => command is :swap(_))
+  expect examples.any(command => command is :move(:ask_for(_)))
+  expect examples.any(command => command is :move(:swap(_)))
 }
 
 test "help shows how to veto, and warns of Otto's promise" {

@@ -2,14 +2,16 @@
 part of game
 
 fn Game.add_numbered(edit self, number: Int) -> Text {
-  if @is_served() { return already_served }
+  require not @is_served()
+
   choices = @supper.view(player).choices()
   if not (1 <= number <= choices.size) { fail Refusal.no_such_number(choices.size) }
   @add(choices[number - 1])
 }
 
 fn Game.add(edit self, card: Ingredient) -> Text {
-  if @is_served() { return already_served }
+  require not @is_served()
+
   turn = @supper.table.pot.size
   @supper.add(card)
   proof adding_stays_honest(old @supper, @supper, Gift { cook: player, ingredient: card })

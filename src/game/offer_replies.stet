@@ -2,7 +2,8 @@
 part of game
 
 fn Game.offer(edit self, offer: Offer) -> Text {
-  if @is_served() { return already_served }
+  require not @is_served()
+
   @supper.promise(offer)
   proof promising_stays_honest(old @supper, @supper, Promise {
     cook: player,

@@ -2,13 +2,15 @@
 part of game
 
 fn Game.ask_for(edit self, card: Ingredient) -> Text {
-  if @is_served() { return already_served }
+  require not @is_served()
+
   answer = @supper.ask_for(card)
   turn_screen.answer_text(@supper.view(player), answer)
 }
 
 fn Game.swap(edit self, swap: Swap) -> Text {
-  if @is_served() { return already_served }
+  require not @is_served()
+
   gained = @supper.swap(swap)
   proof swapping_stays_honest(old @supper, @supper, swap, gained)
   partner = cooks.name(swap.partner)

@@ -8,7 +8,10 @@ pub fn one_veto_a_supper(edit game: Game, line: Str) -> ProofOnly<Bool> {
   require not game.is_over
   claim result
 
-  proof { unfold Game.respond }
+  proof {
+    unfold Game.respond
+    unfold Game.make_move
+  }
 
   spec before = game
   spec table = game.supper.table
@@ -17,7 +20,7 @@ pub fn one_veto_a_supper(edit game: Game, line: Str) -> ProofOnly<Bool> {
   proof_only(
     if game.supper_number != before.supper_number {
       game.supper.table.veto is none
-    } else if commands.parse(line) is some(:veto(card)) and may_veto {
+    } else if commands.parse(line) is some(:move(:veto(card))) and may_veto {
       only_vetoes(before, game, card)
     } else {
       game.supper.table.veto == table.veto

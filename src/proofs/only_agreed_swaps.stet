@@ -9,7 +9,10 @@ pub fn only_agreed_cards_are_swapped(edit game: Game, line: Str) -> ProofOnly<Bo
   require not game.is_over
   claim result
 
-  proof { unfold Game.respond }
+  proof {
+    unfold Game.respond
+    unfold Game.make_move
+  }
 
   spec before = game.supper
   _ = game.respond(line)
@@ -27,14 +30,14 @@ spec fn is_bargaining_step(before: Supper, after: Supper, line: Str) -> Bool {
   is_allowed = is_allowed_move(line, seen, before.bargain)
   no_card_moves = every seat in 0..5 { after.view(seat).pantry == before.view(seat).pantry }
   match commands.parse(line) {
-    some(:ask_for(wanted)) if is_allowed => no_card_moves
+    some(:move(:ask_for(wanted))) if is_allowed => no_card_moves
       and after.table == before.table
       and after.bargain is :answered(answer)
       and answer.wanted == wanted
       and every cook in 0..5 {
         answer.is_willing[cook] == swaps.would_swap(before.view(cook), seen, wanted)
       }
-    some(:swap(swap)) if is_allowed => before.bargain is :answered(answer)
+    some(:move(:swap(swap))) if is_allowed => before.bargain is :answered(answer)
       and is_swapped(before, after, swap, answer.wanted)
       and after.table == before.table
       and after.bargain == :swapped

@@ -26,6 +26,7 @@ pub fn replies_hide_other_pantries(edit a: Game, edit b: Game, line: Str) -> Pro
   // The prover has to follow both games through each method that makes a reply while it edits.
   proof {
     unfold Game.respond
+    unfold Game.make_move
     unfold Game.add
     unfold Game.add_numbered
     unfold Game.ask_for
@@ -44,13 +45,13 @@ pub fn replies_hide_other_pantries(edit a: Game, edit b: Game, line: Str) -> Pro
   // There are too many paths to search at once, so the longer commands are taken one at a time.
   proof {
     spec command = commands.parse(line)
-    prove if command is some(:add(_)) { holds }
-    prove if command is some(:add_numbered(_)) { holds }
+    prove if command is some(:move(:add(_))) { holds }
+    prove if command is some(:move(:add_numbered(_))) { holds }
     prove if command is some(:go_on) { holds }
     prove if command is some(:look) { holds }
-    prove if command is some(:ask_for(_)) { holds }
-    prove if command is some(:swap(_)) { holds }
-    prove if command is some(:veto(_)) { holds }
+    prove if command is some(:move(:ask_for(_))) { holds }
+    prove if command is some(:move(:swap(_))) { holds }
+    prove if command is some(:move(:veto(_))) { holds }
   }
 
   proof_only(holds)
@@ -64,10 +65,11 @@ pub fn vetoes_hide_other_pantries(edit a: Game, edit b: Game, line: Str) -> Proo
 
   proof {
     unfold Game.respond
+    unfold Game.make_move
     unfold Game.veto
   }
 
-  :veto(_) | :unclear_veto = commands.parse(line) else return proof_only(true)
+  :move(:veto(_) | :unclear_veto) = commands.parse(line) else return proof_only(true)
   spec were_alike = look_alike(a, b)
   reply_a = a.respond(line)
   reply_b = b.respond(line)

@@ -28,6 +28,7 @@ pub fn only_the_headings_differ(edit a: Game, edit b: Game, line: Str) -> ProofO
   // The prover has to follow both games through each method that makes a reply while it edits.
   proof {
     unfold Game.respond
+    unfold Game.make_move
     unfold Game.add
     unfold Game.add_numbered
     unfold Game.ask_for

@@ -10,10 +10,11 @@ pub fn veto_reply_comes_true(edit game: Game, line: Str, next_lines: [Str]) -> P
 
   proof {
     unfold Game.respond
+    unfold Game.make_move
     unfold Game.veto
   }
 
-  :veto(card) = commands.parse(line) else return proof_only(true)
+  :move(:veto(card)) = commands.parse(line) else return proof_only(true)
   turn = game.supper.table.pot.size
   reply = game.respond(line)
   spec vetoed = game

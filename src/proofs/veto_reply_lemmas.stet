@@ -70,6 +70,7 @@ fn respond_after_veto(edit game: Game, line: Str) {
 
   proof {
     unfold Game.respond
+    unfold Game.make_move
     unfold Game.add
     unfold Game.add_numbered
     unfold Game.offer
