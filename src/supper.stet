@@ -130,7 +130,7 @@ pub fn Supper.add(edit self, ingredient: Ingredient) {
 
   spec cook = (old @table).next_cook() else 0
   claim succeeds == (ingredient == :water or (old @pantries)[cook].has(ingredient))
-  claim if fails { self == old self }
+  claim if fails { fails Refusal.not_in_pantry(ingredient) and self == old self }
   claim if succeeds { @table.pot == (old @table).pot + [Gift { cook, ingredient }] }
   claim if succeeds { @bargain == :unasked }
   claim @table == Table { ..old @table, pot: @table.pot }
@@ -161,7 +161,12 @@ pub fn Supper.promise(edit self, offer: Offer) {
   claim if fails { self == old self }
 
   spec speaker = (old @table).next_cook() else 0
-  claim succeeds == (promises.refusal(old @table, speaker, offer) is none)
+  claim if promises.refusal(old @table, speaker, offer) is some(reason) {
+    fails reason
+  } else {
+    succeeds
+  }
+
   claim if succeeds {
     @table.promises
       == (old @table).promises + [Promise { cook: speaker, offer, made_at: @table.pot.size }]
@@ -179,7 +184,7 @@ pub fn Supper.veto(edit self, card: Ingredient) {
   claim @pantries == old @pantries and @table == Table { ..old @table, veto: @table.veto }
   claim @bargain == old @bargain
   claim if fails {
-    self == old self
+    fails Refusal.already_vetoed and self == old self
   } else {
     @table.veto == Veto { card, made_at: @table.pot.size }
   }
@@ -223,7 +228,7 @@ pub fn Supper.ask_for(edit self, wanted: Ingredient) -> Answer {
 pub fn Supper.swap(edit self, swap: Swap) -> Ingredient {
   claim succeeds == swaps.is_standing((old self).view(player), old @bargain, swap)
   claim @table == old @table
-  claim if fails { self == old self } else { @bargain == :swapped }
+  claim if fails { fails Refusal.not_agreed and self == old self } else { @bargain == :swapped }
 
   // The card that was asked for and the one that's given change hands, and no others do.
   claim if succeeds {

@@ -45,10 +45,11 @@ pub fn replies_hide_other_pantries(edit a: Game, edit b: Game, line: Str) -> Pro
   // There are too many paths to search at once, so the longer commands are taken one at a time.
   proof {
     spec command = commands.parse(line)
-    prove if command is some(:move(:add(_))) { holds }
-    prove if command is some(:move(:add_numbered(_))) { holds }
     prove if command is some(:go_on) { holds }
     prove if command is some(:look) { holds }
+    prove if command is some(:move(:add(_))) { holds }
+    prove if command is some(:move(:add_numbered(_))) { holds }
+    prove if command is some(:move(:offer(_))) { holds }
     prove if command is some(:move(:ask_for(_))) { holds }
     prove if command is some(:move(:swap(_))) { holds }
     prove if command is some(:move(:veto(_))) { holds }

@@ -41,8 +41,11 @@ pub fn only_the_headings_differ(edit a: Game, edit b: Game, line: Str) -> ProofO
 
   spec were_alike = differ_only_in_numbers(a, b)
   spec earlier_number = a.supper_number
+  spec turn = a.supper.table.pot.size
   reply_a = a.respond(line)
   reply_b = b.respond(line)
+  proof pages_read_alike(a, b, turn)
+  proof pages_read_alike(a, b, 0)
   proof_only(
     if not were_alike or not differ_only_in_numbers(a, b) {
       true
@@ -53,4 +56,14 @@ pub fn only_the_headings_differ(edit a: Game, edit b: Game, line: Str) -> ProofO
         == "\n===== Supper {a.supper_number} of {a.supper_count} =====\n{b.news_since(0)}{b.prompt()}"
     }
   )
+}
+
+// Each page that a reply is made of is the same in both games.
+proof fn pages_read_alike(a: Game, b: Game, turn: Size) {
+  claim if differ_only_in_numbers(a, b) {
+    a.prompt() == b.prompt()
+      and a.turn_page() == b.turn_page()
+      and a.serving_page() == b.serving_page()
+      and a.news_since(turn) == b.news_since(turn)
+  }
 }
