@@ -41,11 +41,9 @@ pub fn only_the_headings_differ(edit a: Game, edit b: Game, line: Str) -> ProofO
 
   spec were_alike = differ_only_in_numbers(a, b)
   spec earlier_number = a.supper_number
-  spec turn = a.supper.table.pot.size
   reply_a = a.respond(line)
   reply_b = b.respond(line)
-  proof pages_read_alike(a, b, turn)
-  proof pages_read_alike(a, b, 0)
+  proof pages_read_alike(a, b)
   proof_only(
     if not were_alike or not differ_only_in_numbers(a, b) {
       true
@@ -58,12 +56,12 @@ pub fn only_the_headings_differ(edit a: Game, edit b: Game, line: Str) -> ProofO
   )
 }
 
-// Each page that a reply is made of is the same in both games.
-proof fn pages_read_alike(a: Game, b: Game, turn: Size) {
+// The prompt, what `look` shows and a supper's story are the same in both games.
+proof fn pages_read_alike(a: Game, b: Game) {
   claim if differ_only_in_numbers(a, b) {
     a.prompt() == b.prompt()
       and a.turn_page() == b.turn_page()
       and a.serving_page() == b.serving_page()
-      and a.news_since(turn) == b.news_since(turn)
+      and a.news_since(0) == b.news_since(0)
   }
 }
