@@ -1,14 +1,15 @@
 # Notes
 
 ## Rules that must always hold
-1. My share is my average contribution over all 120 orders in which the five of us might have joined.
+1. My share is my average contribution over all 120 orders in which the five of us might have
+   joined.
 2. The exact shares add up to the soup's full value.
 3. Cooks who put in the same things get the same share.
 4. A cook whose ingredients never change any combination's value gets nothing.
 5. The order in which things went into the pot never alters the division.
-6. Nobody sees my pantry, and I see nobody else's. When I ask for a card, I learn only who would swap
-   it, and a veto's reply tells me nothing of another pantry that I couldn't already see. Whether a
-   villager would swap one card for another depends on no pantry but their own.
+6. Nobody sees my pantry, and I see nobody else's. When I ask for a card, I learn only who would
+   swap it, and a veto's reply tells me nothing of another pantry that I couldn't already see.
+   Whether a villager would swap one card for another depends on no pantry but their own.
 7. Nobody adds a card that they don't hold, and no card is made or lost. A swap moves just the two
    cards agreed and a veto moves none, and neither changes the pot, the promises or the scores.
 8. The explanation at supper adds up to the shares that were really served.
@@ -16,8 +17,8 @@
 10. Every line that doesn't end the game is answered with a prompt at the end, and a refused line
     changes nothing.
 11. Every supper is numbered and told rightly, however long the game is.
-12. If I've played every supper, I see the final tally exactly once, however I leave. If I haven't, I
-    see none. Ctrl-C doesn't count as leaving, and prints no tally.
+12. If I've played every supper, I see the final tally exactly once, however I leave. If I haven't,
+    I see none. Ctrl-C doesn't count as leaving, and prints no tally.
 13. Otto never breaks a promise, even if I veto its card.
 14. I get just one veto a supper, which can't be taken back or saved for another. It lasts for one
     round, which ends when my next turn begins or the soup is served.
@@ -64,9 +65,9 @@
     they added theirs. Promises don't count in that.
   - Otto keeps back one copy of a card that he has an open promise to add. Fenna doesn't.
   - Bram refuses if the player's share would be higher by adding his card now than their own.
-- The answer gives the card's effect on the player's share. Then each willing villager has a line, in
-  the order of their seats, with each kind of card that they'd take, in the pantry's order. If nobody
-  would, the answer says only that, whatever the reason.
+- The answer gives the card's effect on the player's share. Then each willing villager has a line,
+  in the order of their seats, with each kind of card that they'd take, in the pantry's order. If
+  nobody would, the answer says only that, whatever the reason.
 - `look` ends with the answer for as long as its terms stand. Adding water ends them as a card does.
 
 ### Vetoes
@@ -84,7 +85,7 @@
   2. It isn't `offer CARD for CARD`, `swap for CARD`, `swap CARD with VILLAGER` or `veto CARD`. Then
      the reply shows an example. Water is a card only in an offer, where it combines with nothing.
   3. It asks for a card while the villagers disbelieve the player's promises.
-  4. It breaks another rule of that move, such as by asking twice on a turn, agreeing to anything but
-     the standing terms or making a second veto.
+  4. It breaks another rule of that move, such as by asking twice on a turn, agreeing to anything
+     but the standing terms or making a second veto.
 - Once the last supper is served, `quit`, `q` and the end of the input print just what an empty line
   does. Any earlier, `quit` says goodbye and the end of the input doesn't. The exit code is 0.
