@@ -99,7 +99,7 @@ pub fn Game.respond(edit self, line: Str) -> Text {
 
   command = commands.parse(line) else return unknown_line + @prompt()
   reply = match command {
-    :move(move) => @make_move(move) catch refusal { "{refusals.message(refusal)}\n" }
+    :move(move) => @make_move(move) catch refusal { refusals.message(refusal) }
     :go_on => if @is_served() { @next_supper() } else { "" }
     :why(cook) => explanation.why(@supper.table.pot, cook)
     :look => if @is_served() { @serving_page() } else { @turn_page() }

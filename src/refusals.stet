@@ -24,18 +24,18 @@ pub type Refusal =
   | already_vetoed
 
 pub table message(refusal: Refusal) -> Text {
-  :already_served        => "This soup has been served."
-  :not_in_pantry(card)   => "You have no {card.name}."
-  :no_such_number(count) => "Choose a number from 1 to {count}."
-  :unclear_offer         => "Make an offer with two cards, as in \"offer basil for tomato\"."
-  :last_turn             => "This is your last turn, so it's too late to promise anything."
-  :already_promised      => "One promise at a time, please."
-  :not_partners          => "Those two don't combine. The cookbook shows what does."
-  :already_in_pot        => "What you're asking for is in the pot already."
-  :unclear_swap          => "Ask with \"swap for basil\", and then agree with \"swap beans with otto\"."
-  :disbelieved           => "Nobody will swap with you, after your broken promise."
-  :already_asked         => "You can ask for one card a turn."
-  :not_agreed            => "Nobody has agreed to that swap."
-  :unclear_veto          => "Veto one card, as in \"veto fish\"."
-  :already_vetoed        => "You have one veto a supper."
+  :already_served        => "This soup has been served.\n"
+  :not_in_pantry(card)   => "You have no {card.name}.\n"
+  :no_such_number(count) => "Choose a number from 1 to {count}.\n"
+  :unclear_offer         => "Make an offer with two cards, as in \"offer basil for tomato\".\n"
+  :last_turn             => "This is your last turn, so it's too late to promise anything.\n"
+  :already_promised      => "One promise at a time, please.\n"
+  :not_partners          => "Those two don't combine. The cookbook shows what does.\n"
+  :already_in_pot        => "What you're asking for is in the pot already.\n"
+  :unclear_swap          => "Ask with \"swap for basil\", and then agree with \"swap beans with otto\".\n"
+  :disbelieved           => "Nobody will swap with you, after your broken promise.\n"
+  :already_asked         => "You can ask for one card a turn.\n"
+  :not_agreed            => "Nobody has agreed to that swap.\n"
+  :unclear_veto          => "Veto one card, as in \"veto fish\".\n"
+  :already_vetoed        => "You have one veto a supper.\n"
 }
