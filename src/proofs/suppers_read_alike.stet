@@ -41,9 +41,17 @@ pub fn only_the_headings_differ(edit a: Game, edit b: Game, line: Str) -> ProofO
 
   spec were_alike = differ_only_in_numbers(a, b)
   spec earlier_number = a.supper_number
+  spec turn = a.supper.table.pot.size
   reply_a = a.respond(line)
   reply_b = b.respond(line)
-  proof pages_read_alike(a, b)
+
+  // A move's story begins at this turn, and a new supper's at its first. Without both of these, the
+  // proof needs the prover's longer search.
+  proof {
+    pages_read_alike(a, b, turn)
+    pages_read_alike(a, b, 0)
+  }
+
   proof_only(
     if not were_alike or not differ_only_in_numbers(a, b) {
       true
@@ -56,12 +64,12 @@ pub fn only_the_headings_differ(edit a: Game, edit b: Game, line: Str) -> ProofO
   )
 }
 
-// The prompt, what `look` shows and a supper's story are the same in both games.
-proof fn pages_read_alike(a: Game, b: Game) {
+// Each page that a reply is made of is the same in both games.
+proof fn pages_read_alike(a: Game, b: Game, turn: Size) {
   claim if differ_only_in_numbers(a, b) {
     a.prompt() == b.prompt()
       and a.turn_page() == b.turn_page()
       and a.serving_page() == b.serving_page()
-      and a.news_since(0) == b.news_since(0)
+      and a.news_since(turn) == b.news_since(turn)
   }
 }
